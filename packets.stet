@@ -1,0 +1,63 @@
+// Packs the guest's calls, as its own system library did.
+//
+// A packet is a byte for the call's number, a byte of flags, and then the arguments, which are
+// big-endian and have no padding. README.md has each call's layout.
+
+pub module
+
+import ./guest { Handle }
+
+// The timeout of a wait that never gives up.
+pub const infinite: u32 = 0xffff_ffff
+
+// An `automatic` event resets itself when a wait takes it. A `manual` one stays set.
+pub type Reset = automatic | manual
+
+// Ends the calling task, and abandons the locks that it holds.
+pub fn exit() -> List<u8> { [0x01, 0] }
+
+pub fn close(handle: Handle) -> List<u8> { on_handle(0x02, handle) }
+
+// Replies with a second handle to the same object.
+pub fn duplicate(handle: Handle) -> List<u8> { on_handle(0x03, handle) }
+
+// Replies with a handle to a new event.
+pub fn create_event(reset: Reset, is_set: Bool = false) -> List<u8> {
+  [0x10, u8(Int(reset is :manual) + 2 * Int(is_set))]
+}
+
+// Replies with 1 if the event was set before the call.
+pub fn set_event(event: Handle) -> List<u8> { on_handle(0x11, event) }
+
+// Replies with 1 if the event was set before the call.
+pub fn reset_event(event: Handle) -> List<u8> { on_handle(0x12, event) }
+
+// Replies with a handle to a new recursive lock. A task takes a lock by waiting for it.
+pub fn create_lock(is_held: Bool = false) -> List<u8> { [0x20, u8(Int(is_held))] }
+
+// Replies with how many more times the caller has to release the lock.
+pub fn release_lock(lock: Handle) -> List<u8> { on_handle(0x21, lock) }
+
+// Takes the first object in the list that's ready, and replies with its position.
+pub fn wait_any(handles: [Handle], timeout_ms: u32 = infinite) -> List<u8> {
+  wait(0, handles, timeout_ms)
+}
+
+// Takes every object in the list at once, or none of them.
+pub fn wait_all(handles: [Handle], timeout_ms: u32 = infinite) -> List<u8> {
+  wait(1, handles, timeout_ms)
+}
+
+fn on_handle(number: u8, handle: Handle) -> List<u8> {
+  var packet: List<u8> = [number, 0]
+  packet.put_be64(u64(handle))
+  packet
+}
+
+fn wait(flags: u8, handles: [Handle], timeout_ms: u32) -> List<u8> {
+  var packet: List<u8> = [0x30, flags]
+  packet.put_be32(timeout_ms)
+  packet.put_be32(u32(handles.size))
+  for handle in handles { packet.put_be64(u64(handle)) }
+  packet
+}
