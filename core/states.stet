@@ -1,0 +1,184 @@
+// The states of the guest's objects, and the rules for what a wait may take.
+
+import ../guest { Reply, Status }
+import ../packets { Reset }
+
+// An object's position in the list of states.
+pub type ObjectId = u32
+
+// A task's slot, which is used again after the task ends.
+pub type TaskSlot = distinct u32
+
+// How many times a lock's owner has taken it.
+pub type Depth = Int where it >= 1
+
+pub type State =
+  | event(Reset, Bool)  // The Bool says whether it's set.
+  | free_lock
+  | abandoned_lock  // Its owner ended, and nobody has taken it since.
+  | held_lock(TaskSlot, Depth)
+
+pub fn State.is_ready(self, task: TaskSlot) -> Bool {
+  match self {
+    :event(_, is_set) => is_set
+    :free_lock | :abandoned_lock => true
+    :held_lock(owner, _) => owner == task
+  }
+}
+
+// Returns the state after a wait has taken the object.
+pub fn State.taken_by(self, task: TaskSlot) -> State {
+  claim if self is :event(:automatic, _) { result == :event(:automatic, false) }
+  claim if self is :event(:manual, _) { result == self }
+
+  match self {
+    :event(:automatic, _) => :event(:automatic, false)
+    :event(:manual, _) => self
+    :free_lock | :abandoned_lock => :held_lock(task, 1)
+    :held_lock(owner, depth) => :held_lock(owner, depth + 1)
+  }
+}
+
+// Sets or resets an event, and returns whether it was set before.
+pub fn State.change_event(edit self, is_set: Bool) -> Bool fails Status {
+  claim if old self is :event(reset, was_set) {
+    succeeds and result == was_set and self == :event(reset, is_set)
+  } else {
+    fails and self == old self
+  }
+
+  :event(reset, was_set) = self else fail :wrong_type
+  self = :event(reset, is_set)
+  was_set
+}
+
+// Releases a lock once, and returns how many holds the task still has.
+pub fn State.release(edit self, task: TaskSlot) -> Int fails Status {
+  // Only the owner can release a lock, and only its last release frees it.
+  claim if old self is :held_lock(owner, depth) and owner == task {
+    succeeds
+      and result == depth - 1
+      and if depth == 1 { self == :free_lock } else { self == :held_lock(task, depth - 1) }
+  } else {
+    fails and self == old self
+  }
+
+  match self {
+    :held_lock(owner, depth) if owner == task => {
+      self = if depth == 1 { :free_lock } else { :held_lock(owner, depth - 1) }
+      depth - 1
+    }
+    :held_lock(_, _) | :free_lock | :abandoned_lock => fail :not_owner
+    :event(_, _) => fail :wrong_type
+  }
+}
+
+// Takes the first of the wanted objects that's ready, and replies with its position.
+pub fn take_any(edit states: [State], wanted: [ObjectId], task: TaskSlot) -> Reply? {
+  spec before = old states
+
+  claim (result is none)
+    == every id in wanted { id < before.size and not before[id].is_ready(task) }
+  claim if result is none { states == before }
+  claim if result is some(reply) {
+    reply.value < wanted.size
+      and before[wanted[Int(reply.value)]].is_ready(task)
+      and every earlier in 0..Int(reply.value) { not before[wanted[earlier]].is_ready(task) }
+  }
+
+  claim if result is some(reply) {
+    every id, state in before {
+      states[id] == if id == wanted[Int(reply.value)] { state.taken_by(task) } else { state }
+    }
+  }
+
+  claim leaves_others_their_locks(before, states, task)
+
+  for position, id in wanted {
+    state = states[id]
+    if state.is_ready(task) {
+      states[id] = state.taken_by(task)
+      status: Status = if state is :abandoned_lock { :abandoned } else { :ok }
+      return Reply { status, value: u64(position) }
+    }
+  }
+
+  none
+}
+
+// Takes all the wanted objects, or none. The reply points to the first abandoned lock, if any.
+//
+// `blocker` is the position of the object that held up the last try, and the search starts there.
+// Otherwise a long list whose objects become ready in order would take quadratic time.
+pub fn take_all(
+  edit states: [State],
+  wanted: [ObjectId],
+  task: TaskSlot,
+  edit blocker: Size,
+) -> Reply? {
+  require blocker <= wanted.size
+  spec before = old states
+
+  claim (result is not none)
+    == every id in wanted { id < before.size and before[id].is_ready(task) }
+  claim if result is none { states == before }
+  claim if result is not none and has_no_repeats(wanted) {
+    every id in wanted { states[id] == before[id].taken_by(task) }
+  }
+
+  claim every id, state in before {
+    states[id] == state or any other in wanted { other == id }
+  }
+
+  claim leaves_others_their_locks(before, states, task)
+
+  if find_unready(states, wanted, task, blocker) is some(position) {
+    blocker = position
+    return none
+  }
+
+  var reply = Reply {}
+  for position, id in wanted {
+    invariant if has_no_repeats(wanted) {
+      every at, other in wanted {
+        states[other] == if at < position { before[other].taken_by(task) } else { before[other] }
+      }
+    }
+
+    if states[id] is :abandoned_lock and reply.status is :ok {
+      reply = Reply { status: :abandoned, value: u64(position) }
+    }
+
+    states[id] = states[id].taken_by(task)
+  }
+
+  reply
+}
+
+// Searches from `start` to the end of the list, and then from its beginning.
+fn find_unready(states: [State], wanted: [ObjectId], task: TaskSlot, start: Size) -> Size? {
+  claim (result is none) == every id in wanted { id < states.size and states[id].is_ready(task) }
+
+  for position in start..wanted.size {
+    if not states[wanted[position]].is_ready(task) { return position }
+  }
+
+  for position in 0..start {
+    if not states[wanted[position]].is_ready(task) { return position }
+  }
+
+  none
+}
+
+spec fn has_no_repeats(ids: [ObjectId]) -> Bool {
+  every later in 0..ids.size {
+    every earlier in 0..later { ids[earlier] != ids[later] }
+  }
+}
+
+// Whether every lock that another task held is just as it was.
+spec fn leaves_others_their_locks(before: [State], after: [State], task: TaskSlot) -> Bool {
+  after.size == before.size and every id, state in before {
+    if state is :held_lock(owner, _) and owner != task { after[id] == state }
+  }
+}
