@@ -1,0 +1,39 @@
+test "timed sleeps end in the order of their deadlines" with Host = SimulatedHost() {
+  Host.sleep(1, :elapsed(30ms))
+  Host.sleep(2, :elapsed(10ms))
+  Host.sleep(3, :woken)
+  Host.advance(9ms)
+  expect Host.next_wakeup() is none and Host.time_to_next_deadline() == 1ms
+
+  Host.advance(21ms)
+  expect Host.next_wakeup() == Wakeup { task: 2, slept: 30ms }
+  expect Host.next_wakeup() == Wakeup { task: 1, slept: 30ms }
+  expect Host.next_wakeup() is none and Host.time_to_next_deadline() is none
+}
+
+test "a wake ends a sleep once, and cancels its deadline" with Host = SimulatedHost() {
+  Host.sleep(1, :elapsed(30ms))
+  Host.wake(1)
+  Host.wake(1)
+  expect Host.next_wakeup() == Wakeup { task: 1, slept: 0ms }
+  expect Host.next_wakeup() is none and Host.time_to_next_deadline() is none
+  expect Host.call_count == 3
+}
+
+test "a channel carries what fits, in order, until it's hung up" with Host = SimulatedHost() {
+  var buffer = [u8(0); 2]
+  expect Host.open(7) fails Errno(_)
+  Host.add_channel(7, capacity: 3)
+  channel = Host.open(7)
+  expect Host.send(channel, "abcd") == 3
+
+  Host.sleep(1, :writable(channel))
+  expect Host.receive(channel, edit buffer) == 2 and buffer == ['a', 'b']
+  expect Host.next_wakeup()?.task == TaskId(1)
+
+  Host.hang_up(7)
+  expect Host.receive(channel, edit buffer) == 1 and buffer[0] == 'c'
+  expect Host.receive(channel, edit buffer) == 0
+  Host.close(channel)
+  expect Host.open_count() == 0
+}
