@@ -37,3 +37,9 @@ pub data Reply { status: Status = :ok, value: u64 = 0 }
 pub fn Reply.handle(self) -> Handle? {
   if @status is :ok { Handle(@value) } else { none }
 }
+
+// What became of a task's call.
+pub type Outcome =
+  | done(Reply)
+  | blocked  // The task is asleep on the host, and gets its reply when it's resumed.
+  | ended    // The task is gone, and gets no reply.

@@ -1,0 +1,41 @@
+// Handles, and the lifetimes of the objects that they name.
+
+part of kernel
+
+// What the kernel keeps about an object, apart from its state.
+type Object {
+  references: Size = 0,
+  last_listed_in: Int = 0,  // The value of `waits_begun` when a wait for all last named it.
+}
+
+// The caller has to give the new object a handle.
+fn Kernel.create(edit self, state: State) -> ObjectId {
+  if @vacant_objects.pop() is some(id) {
+    @states[id] = state
+    return id
+  }
+
+  @states.push(state)
+  @objects.push(Object {})
+  u32(@objects.size - 1)
+}
+
+fn Kernel.open_handle(edit self, id: ObjectId) -> Handle {
+  @objects[id].references += 1
+  Handle(@handles.insert(id))
+}
+
+fn Kernel.resolve(self, handle: Handle) -> ObjectId fails Status {
+  @handles.get(u64(handle)) else fail :bad_handle
+}
+
+fn Kernel.close(edit self, handle: Handle) fails Status {
+  id = @handles.remove(u64(handle)) else fail :bad_handle
+  @drop_reference(id)
+}
+
+fn Kernel.drop_reference(edit self, id: ObjectId) {
+  @objects[id].references -= 1
+  if @objects[id].references > 0 { return }
+  @vacant_objects.push(id)
+}

@@ -1,0 +1,17 @@
+import ../guest { Handle, Outcome, Reply, Status }
+import ../host { TaskId }
+import ../simulator { Simulator }
+
+pub fn ok(value: u64 = 0) -> Outcome { :done(Reply { value }) }
+
+pub fn reply(status: Status, value: u64 = 0) -> Outcome { :done(Reply { status, value }) }
+
+pub fn three_tasks(edit sim: Simulator) -> (TaskId, TaskId, TaskId) {
+  (sim.layer.start_task(), sim.layer.start_task(), sim.layer.start_task())
+}
+
+// Makes a call that should reply with a handle.
+pub fn make(edit sim: Simulator, task: TaskId, packet: [u8]) -> Handle {
+  :done(answer) = sim.call(task, packet) else panic("the call has no reply")
+  answer.handle() else panic("the call failed")
+}
