@@ -14,12 +14,14 @@ import ./host { Host, TaskId }
 pub type Layer { kernel: Kernel }
 
 // A mistake by the program that runs the tasks. The guest's own mistakes get a Status instead.
-pub type Misuse = no_such_task
+pub type Misuse = no_such_task | task_is_blocked | task_is_running
 
 pub Misuse is Shown {
   fn text(self) -> Text {
     match self {
       :no_such_task => "the task has ended, or was never started"
+      :task_is_blocked => "a blocked task can't make a call"
+      :task_is_running => "a task that isn't blocked can't be resumed"
     }
   }
 }
@@ -29,7 +31,18 @@ pub fn Layer.new() -> Layer { Layer { kernel: Kernel.new() } }
 pub fn Layer.start_task(edit self) -> TaskId { @kernel.start_task() }
 
 // Carries out one of a task's calls.
-pub fn Layer.call(edit self, task: TaskId, packet: [u8]) -> Outcome fails Misuse {
+pub fn Layer.call(edit self, task: TaskId, packet: [u8]) -> Outcome fails Misuse uses Host {
   slot = @kernel.find_task(task) else fail :no_such_task
+  if @kernel.is_blocked(slot) { fail :task_is_blocked }
   @kernel.execute(slot, calls.decode(packet)) catch status { :done(Reply { status }) }
+}
+
+// Goes on with a blocked task's call. Call it once each time that the host ends the task's sleep,
+// with how long that sleep lasted. The task may block again.
+pub fn Layer.resume(edit self, task: TaskId, slept: Duration) -> Outcome fails Misuse uses Host {
+  require slept >= 0s
+
+  slot = @kernel.find_task(task) else return :ended
+  if not @kernel.is_blocked(slot) { fail :task_is_running }
+  @kernel.resume(slot, slept) catch status { :done(Reply { status }) }
 }

@@ -4,7 +4,8 @@ part of kernel
 
 // What the kernel keeps about an object, apart from its state.
 type Object {
-  references: Size = 0,
+  references: Size = 0,  // One for each handle, and one for each task that's blocked on it.
+  waiters: Queue = Queue.new(),
   last_listed_in: Int = 0,  // The value of `waits_begun` when a wait for all last named it.
 }
 

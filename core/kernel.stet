@@ -6,6 +6,7 @@ part handles, locks, waits
 import ../guest { Handle, Outcome, Reply, Status }
 import ../host { Errno, Host, TaskId, Until }
 import ./calls { Call, Mode, WaitCall }
+import ./queues { Place, Pool, Queue }
 import ./slots { Slots }
 import ./states { ObjectId, State, TaskSlot }
 
@@ -17,10 +18,17 @@ pub type Kernel {
   states: List<State> = [],
   objects: List<Object> = [],
   vacant_objects: List<ObjectId> = [],
+
+  waiters: Pool<TaskSlot> = Pool.new(),
   waits_begun: Int = 0,
 }
 
-type Task { wait: Wait = Wait {} }
+type Task { activity: Activity = :running, wait: Wait = Wait {} }
+
+type Activity =
+  | running
+  | waiting          // It's in the queue of each object that it wants.
+  | released(Reply)  // It has been given its objects, but the host hasn't resumed it yet.
 
 pub fn Kernel.new() -> Kernel { Kernel {} }
 
@@ -30,6 +38,10 @@ pub fn Kernel.start_task(edit self) -> TaskId { TaskId(@tasks.insert(Task {})) }
 pub fn Kernel.find_task(self, id: TaskId) -> TaskSlot? {
   if @tasks.get(u64(id)) is none { none } else { TaskSlot(slots.index_of(u64(id))) }
 }
+
+pub fn Kernel.is_blocked(self, task: TaskSlot) -> Bool { @task(task).activity is not :running }
+
+fn Kernel.id_of(self, task: TaskSlot) -> TaskId { TaskId(@tasks.key_at(u32(task))) }
 
 fn Kernel.task(self, task: TaskSlot) -> edit Task { @tasks.at(u32(task)) }
 
@@ -51,4 +63,19 @@ pub fn Kernel.execute(edit self, task: TaskSlot, call: Call) -> Outcome fails St
   }
 
   :done(Reply { value })
+}
+
+// Goes on with a blocked task's call, now that the host has ended its sleep.
+pub fn Kernel.resume(edit self, task: TaskSlot, slept: Duration) -> Outcome fails Status {
+  match replace(edit @task(task).activity, :running) {
+    :running => panic("only a blocked task is resumed")
+    :waiting => @resume_wait(task, slept)
+    :released(reply) => :done(reply)
+  }
+}
+
+// If the host won't let the task sleep, it's left running.
+fn Kernel.block(edit self, task: TaskSlot, activity: Activity, until: Until) fails Status {
+  Host.sleep(@id_of(task), until) catch errno { fail errno.status() }
+  @task(task).activity = activity
 }

@@ -8,5 +8,7 @@ fn Kernel.create_lock(edit self, task: TaskSlot, is_held: Bool) -> ObjectId {
 
 // Returns how many holds the task still has.
 fn Kernel.release_lock(edit self, task: TaskSlot, id: ObjectId) -> Int fails Status {
-  @states[id].release(task)
+  holds = @states[id].release(task)
+  if holds == 0 { @release_first_waiter(id) }
+  holds
 }

@@ -1,13 +1,47 @@
 // Waits for any or all of several objects.
+//
+// The call that makes an object ready also takes it on behalf of the tasks that it releases. So a
+// woken task never has to compete for it, and nothing depends on when the host resumes that task.
 
 part of kernel
 
 // A task's latest wait. Its lists are used again by the next one, which then needn't allocate.
-type Wait { mode: Mode = :any_one, wanted: List<ObjectId> = [], blocker: Size = 0 }
+type Wait {
+  mode: Mode = :any_one,
+  wanted: List<ObjectId> = [],
+  blocker: Size = 0,  // See `states.take_all`.
+  time_left: Duration? = none,
+  places: List<(ObjectId, Place)> = [],  // Where the task stands in each object's queue.
+}
 
 fn Kernel.wait(edit self, task: TaskSlot, call: WaitCall) -> Outcome fails Status {
   @prepare_wait(task, call)
-  :done(@try_to_take(task) else Reply { status: :timed_out })
+  if @try_to_take(task) is some(reply) { return :done(reply) }
+  if call.timeout == 0s { return :done(Reply { status: :timed_out }) }
+  @join_queues(task)
+  @sleep_in_queues(task, call.timeout)
+}
+
+// The host may end a sleep early, so only the time that was slept says whether a wait is over.
+fn Kernel.resume_wait(edit self, task: TaskSlot, slept: Duration) -> Outcome fails Status {
+  time_left = @task(task).wait.time_left.map(time => time - slept)
+  if time_left is some(time) and time <= 0s {
+    @leave_queues(task)
+    return :done(Reply { status: :timed_out })
+  }
+
+  @sleep_in_queues(task, time_left)
+}
+
+fn Kernel.sleep_in_queues(edit self, task: TaskSlot, time_left: Duration?) -> Outcome fails Status {
+  @task(task).wait.time_left = time_left
+  until: Until = if time_left is some(time) { :elapsed(time) } else { :woken }
+  @block(task, :waiting, until) catch status {
+    @leave_queues(task)
+    fail status
+  }
+
+  :blocked
 }
 
 // Checks the whole list before anything is taken, and stores it as the task's wait.
@@ -39,5 +73,59 @@ fn Kernel.try_to_take(edit self, task: TaskSlot) -> Reply? {
   }
 }
 
-// Returns whether the event was set already.
-fn Kernel.set_event(edit self, id: ObjectId) -> Bool fails Status { @states[id].change_event(true) }
+fn Kernel.join_queues(edit self, task: TaskSlot) {
+  edit wait = @tasks.at(u32(task)).wait
+  for id in wait.wanted {
+    edit object = @objects[id]
+
+    // A wait for any may list an object twice, but `release_every_waiter` relies on each task
+    // having just one place in a queue.
+    if object.waiters.last is some(last) and @waiters.item(last) == task { continue }
+    wait.places.push((id, @waiters.push(edit object.waiters, task)))
+    object.references += 1
+  }
+}
+
+fn Kernel.leave_queues(edit self, task: TaskSlot) {
+  while @task(task).wait.places.pop() is some((id, place)) {
+    @waiters.remove(edit @objects[id].waiters, place)
+    @drop_reference(id)
+  }
+}
+
+// Returns whether the event was set already. If it was, its waiters are held up by something else.
+fn Kernel.set_event(edit self, id: ObjectId) -> Bool fails Status {
+  if @states[id].change_event(true) { return true }
+  if @states[id] is :event(:manual, _) {
+    @release_every_waiter(id)
+  } else {
+    @release_first_waiter(id)
+  }
+
+  false
+}
+
+// Releases the task that has waited longest, of those whose waits can now be met.
+fn Kernel.release_first_waiter(edit self, id: ObjectId) {
+  var cursor = @objects[id].waiters.first
+  while cursor is some(place) {
+    if @try_to_release(@waiters.item(place)) { return }
+    cursor = @waiters.next(place)
+  }
+}
+
+fn Kernel.release_every_waiter(edit self, id: ObjectId) {
+  var cursor = @objects[id].waiters.first
+  while cursor is some(place) {
+    cursor = @waiters.next(place)  // A task that's released gives up its place.
+    _ = @try_to_release(@waiters.item(place))
+  }
+}
+
+fn Kernel.try_to_release(edit self, task: TaskSlot) -> Bool {
+  reply = @try_to_take(task) else return false
+  @leave_queues(task)
+  @task(task).activity = :released(reply)
+  Host.wake(@id_of(task))
+  true
+}

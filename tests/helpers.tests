@@ -15,3 +15,10 @@ pub fn make(edit sim: Simulator, task: TaskId, packet: [u8]) -> Handle {
   :done(answer) = sim.call(task, packet) else panic("the call has no reply")
   answer.handle() else panic("the call failed")
 }
+
+// Returns the replies to all the blocked calls that can finish now, in the order that they woke.
+pub fn replies(edit sim: Simulator) -> List<(TaskId, Outcome)> {
+  var finished = List<(TaskId, Outcome)>()
+  while sim.next_reply() is some((task, answer)) { finished.push((task, :done(answer))) }
+  finished
+}
