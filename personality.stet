@@ -30,6 +30,12 @@ pub fn Layer.new() -> Layer { Layer { kernel: Kernel.new() } }
 
 pub fn Layer.start_task(edit self) -> TaskId { @kernel.start_task() }
 
+// Ends a task, even one that's blocked, and abandons its locks. If it's asleep, the host is told to
+// wake it, and resuming it then returns `:ended`.
+pub fn Layer.end_task(edit self, task: TaskId) fails Misuse uses Host {
+  @kernel.end_task(@kernel.find_task(task) else fail :no_such_task)
+}
+
 // Carries out one of a task's calls.
 pub fn Layer.call(edit self, task: TaskId, packet: [u8]) -> Outcome fails Misuse uses Host {
   slot = @kernel.find_task(task) else fail :no_such_task

@@ -13,6 +13,10 @@ pub fn Simulator.call(edit self, task: TaskId, packet: [u8]) -> Outcome fails Mi
   with Host = edit @host { @layer.call(task, packet) }
 }
 
+pub fn Simulator.end_task(edit self, task: TaskId) fails Misuse {
+  with Host = edit @host { @layer.end_task(task) }
+}
+
 // Resumes woken tasks until one's call finishes, and returns its reply. Returns none if no call can
 // finish without time passing.
 pub fn Simulator.next_reply(edit self) -> (TaskId, Reply)? fails Misuse {

@@ -6,6 +6,7 @@ part of kernel
 type Object {
   references: Size = 0,  // One for each handle, and one for each task that's blocked on it.
   waiters: Queue = Queue.new(),
+  held_at: Place? = none,   // A held lock's place among its owner's locks.
   last_listed_in: Int = 0,  // The value of `waits_begun` when a wait for all last named it.
 }
 
@@ -38,5 +39,6 @@ fn Kernel.close(edit self, handle: Handle) fails Status {
 fn Kernel.drop_reference(edit self, id: ObjectId) {
   @objects[id].references -= 1
   if @objects[id].references > 0 { return }
+  if @states[id] is :held_lock(owner, _) { @remove_from_held(owner, id) }
   @vacant_objects.push(id)
 }

@@ -20,10 +20,15 @@ pub type Kernel {
   vacant_objects: List<ObjectId> = [],
 
   waiters: Pool<TaskSlot> = Pool.new(),
+  held_locks: Pool<ObjectId> = Pool.new(),
   waits_begun: Int = 0,
 }
 
-type Task { activity: Activity = :running, wait: Wait = Wait {} }
+type Task {
+  activity: Activity = :running,
+  wait: Wait = Wait {},
+  held_locks: Queue = Queue.new(),  // In the order that it took them.
+}
 
 type Activity =
   | running
@@ -33,6 +38,19 @@ type Activity =
 pub fn Kernel.new() -> Kernel { Kernel {} }
 
 pub fn Kernel.start_task(edit self) -> TaskId { TaskId(@tasks.insert(Task {})) }
+
+pub fn Kernel.end_task(edit self, task: TaskSlot) {
+  match @task(task).activity {
+    :running | :released(_) => {}
+    :waiting => {
+      Host.wake(@id_of(task))
+      @leave_queues(task)
+    }
+  }
+
+  @abandon_locks(task)
+  _ = @tasks.remove(u64(@id_of(task)))
+}
 
 // Returns none if the task has ended, or was never started.
 pub fn Kernel.find_task(self, id: TaskId) -> TaskSlot? {
@@ -48,7 +66,10 @@ fn Kernel.task(self, task: TaskSlot) -> edit Task { @tasks.at(u32(task)) }
 // Carries out a call for a task that's running.
 pub fn Kernel.execute(edit self, task: TaskSlot, call: Call) -> Outcome fails Status {
   value: u64 = match call {
-    :exit => fail :unknown_call
+    :exit => {
+      @end_task(task)
+      return :ended
+    }
     :close(handle) => {
       @close(handle)
       0

@@ -3,12 +3,41 @@
 part of kernel
 
 fn Kernel.create_lock(edit self, task: TaskSlot, is_held: Bool) -> ObjectId {
-  @create(if is_held { :held_lock(task, 1) } else { :free_lock })
+  if not is_held { return @create(:free_lock) }
+  id = @create(:held_lock(task, 1))
+  @add_to_held(task, id)
+  id
 }
 
 // Returns how many holds the task still has.
 fn Kernel.release_lock(edit self, task: TaskSlot, id: ObjectId) -> Int fails Status {
   holds = @states[id].release(task)
-  if holds == 0 { @release_first_waiter(id) }
+  if holds == 0 {
+    @remove_from_held(task, id)
+    @release_first_waiter(id)
+  }
+
   holds
+}
+
+// Each lock is offered to its waiters before the next is given up, as if the task released them.
+fn Kernel.abandon_locks(edit self, task: TaskSlot) {
+  while @task(task).held_locks.first is some(place) {
+    id = @held_locks.item(place)
+    @remove_from_held(task, id)
+    @states[id] = :abandoned_lock
+    @release_first_waiter(id)
+  }
+}
+
+// Call this for each object that a task has just taken. It only acts on a lock's first hold.
+fn Kernel.add_to_held(edit self, task: TaskSlot, id: ObjectId) {
+  if @states[id] is :held_lock(_, 1) {
+    @objects[id].held_at = @held_locks.push(edit @tasks.at(u32(task)).held_locks, id)
+  }
+}
+
+fn Kernel.remove_from_held(edit self, task: TaskSlot, id: ObjectId) {
+  place = @objects[id].held_at.take() else panic("a held lock is in its owner's list")
+  @held_locks.remove(edit @tasks.at(u32(task)).held_locks, place)
 }

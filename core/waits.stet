@@ -68,8 +68,17 @@ fn Kernel.prepare_wait(edit self, task: TaskSlot, call: WaitCall) fails Status {
 fn Kernel.try_to_take(edit self, task: TaskSlot) -> Reply? {
   edit wait = @tasks.at(u32(task)).wait
   match wait.mode {
-    :any_one => states.take_any(edit @states, wait.wanted, task)
-    :all => states.take_all(edit @states, wait.wanted, task, edit wait.blocker)
+    :any_one => {
+      reply = try states.take_any(edit @states, wait.wanted, task)
+      @add_to_held(task, wait.wanted[Int(reply.value)])
+      reply
+    }
+    :all => {
+      reply = try states.take_all(edit @states, wait.wanted, task, edit wait.blocker)
+      count = wait.wanted.size
+      for position in 0..count { @add_to_held(task, @task(task).wait.wanted[position]) }
+      reply
+    }
   }
 }
 

@@ -1,0 +1,67 @@
+// Tasks that end while they hold locks or wait.
+
+import ../packets {
+  close, create_event, create_lock, exit, release_lock, set_event, wait_all, wait_any,
+}
+import ../simulator { Simulator }
+import ./helpers { make, ok, replies, reply, three_tasks }
+
+test "only the next task to take an abandoned lock is told, and it holds the lock once" {
+  var sim = Simulator {}
+  (ann, bo, cy) = three_tasks(edit sim)
+  lock = make(edit sim, ann, create_lock(is_held: true))
+  expect sim.call(ann, wait_any([lock])) == ok()
+  expect sim.call(bo, wait_any([lock])) == :blocked
+  expect sim.call(cy, wait_any([lock])) == :blocked
+  expect sim.call(ann, exit()) == :ended
+  expect replies(edit sim) == [(bo, reply(:abandoned))]
+  expect sim.call(bo, release_lock(lock)) == ok(0)
+  expect replies(edit sim) == [(cy, ok())]
+}
+
+test "a new task inherits nothing from one that ended" {
+  var sim = Simulator {}
+  ann = sim.layer.start_task()
+  lock = make(edit sim, ann, create_lock(is_held: true))
+  expect sim.call(ann, exit()) == :ended
+  bo = sim.layer.start_task()
+  expect sim.call(ann, exit()) fails :no_such_task
+  expect sim.end_task(ann) fails :no_such_task
+  expect sim.call(bo, release_lock(lock)) == reply(:not_owner)
+  expect sim.call(bo, wait_all([lock])) == reply(:abandoned)
+  expect sim.host.call_count == 0
+}
+
+test "a task that's ended in its sleep takes nothing, and leaves no timer on the host" {
+  var sim = Simulator {}
+  (ann, bo, cy) = three_tasks(edit sim)
+  event = make(edit sim, ann, create_event(:automatic))
+  expect sim.call(bo, wait_any([event], 50)) == :blocked
+  expect sim.call(cy, wait_any([event])) == :blocked
+  sim.end_task(bo)
+  expect sim.call(ann, set_event(event)) == ok()
+  expect replies(edit sim) == [(cy, ok())] and sim.host.time_to_next_deadline() is none
+}
+
+test "a lock is passed on if its new owner is ended before it runs, even with no handle left" {
+  var sim = Simulator {}
+  (ann, bo, cy) = three_tasks(edit sim)
+  lock = make(edit sim, ann, create_lock(is_held: true))
+  expect sim.call(bo, wait_any([lock])) == :blocked
+  expect sim.call(cy, wait_any([lock])) == :blocked
+  expect sim.call(ann, release_lock(lock)) == ok()
+  expect sim.call(ann, close(lock)) == ok()
+  sim.end_task(bo)
+  expect replies(edit sim) == [(cy, reply(:abandoned))]
+  expect sim.call(cy, exit()) == :ended
+}
+
+test "a lock that was closed while held isn't confused with the next object" {
+  var sim = Simulator {}
+  (ann, bo, _) = three_tasks(edit sim)
+  lock = make(edit sim, ann, create_lock(is_held: true))
+  expect sim.call(bo, close(lock)) == ok()
+  event = make(edit sim, bo, create_event(:manual))
+  expect sim.call(ann, exit()) == :ended
+  expect sim.call(bo, wait_any([event], 0)) == reply(:timed_out)
+}
