@@ -13,6 +13,13 @@ pub const infinite: u32 = 0xffff_ffff
 // An `automatic` event resets itself when a wait takes it. A `manual` one stays set.
 pub type Reset = automatic | manual
 
+// What a stream is opened for.
+pub table Access | flags: u8 {
+  read_only      | 1
+  write_only     | 2
+  read_write     | 3
+}
+
 // Ends the calling task, and abandons the locks that it holds.
 pub fn exit() -> List<u8> { [0x01, 0] }
 
@@ -48,6 +55,24 @@ pub fn wait_all(handles: [Handle], timeout_ms: u32 = infinite) -> List<u8> {
   wait(1, handles, timeout_ms)
 }
 
+// Replies with a handle to a stream on the host's channel of that number.
+pub fn open_stream(number: u32, access: Access) -> List<u8> {
+  var packet: List<u8> = [0x40, access.flags]
+  packet.put_be32(number)
+  packet
+}
+
+// Blocks until there are bytes to read, stores up to `size` of them in the guest's memory, and
+// replies with how many.
+pub fn read_stream(stream: Handle, address: u32, size: u32) -> List<u8> {
+  transfer(0x41, stream, address, size)
+}
+
+// Blocks until all the bytes are written. Replies with how many were, even if it then fails.
+pub fn write_stream(stream: Handle, address: u32, size: u32) -> List<u8> {
+  transfer(0x42, stream, address, size)
+}
+
 fn on_handle(number: u8, handle: Handle) -> List<u8> {
   var packet: List<u8> = [number, 0]
   packet.put_be64(u64(handle))
@@ -59,5 +84,12 @@ fn wait(flags: u8, handles: [Handle], timeout_ms: u32) -> List<u8> {
   packet.put_be32(timeout_ms)
   packet.put_be32(u32(handles.size))
   for handle in handles { packet.put_be64(u64(handle)) }
+  packet
+}
+
+fn transfer(number: u8, stream: Handle, address: u32, size: u32) -> List<u8> {
+  var packet = on_handle(number, stream)
+  packet.put_be32(address)
+  packet.put_be32(size)
   packet
 }

@@ -36,19 +36,21 @@ pub fn Layer.end_task(edit self, task: TaskId) fails Misuse uses Host {
   @kernel.end_task(@kernel.find_task(task) else fail :no_such_task)
 }
 
-// Carries out one of a task's calls.
-pub fn Layer.call(edit self, task: TaskId, packet: [u8]) -> Outcome fails Misuse uses Host {
+// Carries out one of a task's calls. `memory` is the guest's, which only reads and writes use.
+pub fn Layer.call(edit self, task: TaskId, packet: [u8], edit memory: [u8]) -> Outcome fails Misuse
+    uses Host {
   slot = @kernel.find_task(task) else fail :no_such_task
   if @kernel.is_blocked(slot) { fail :task_is_blocked }
-  @kernel.execute(slot, calls.decode(packet)) catch status { :done(Reply { status }) }
+  @kernel.execute(slot, calls.decode(packet), edit memory) catch status { :done(Reply { status }) }
 }
 
 // Goes on with a blocked task's call. Call it once each time that the host ends the task's sleep,
 // with how long that sleep lasted. The task may block again.
-pub fn Layer.resume(edit self, task: TaskId, slept: Duration) -> Outcome fails Misuse uses Host {
+pub fn Layer.resume(edit self, task: TaskId, slept: Duration, edit memory: [u8]) -> Outcome
+    fails Misuse uses Host {
   require slept >= 0s
 
   slot = @kernel.find_task(task) else return :ended
   if not @kernel.is_blocked(slot) { fail :task_is_running }
-  @kernel.resume(slot, slept) catch status { :done(Reply { status }) }
+  @kernel.resume(slot, slept, edit memory) catch status { :done(Reply { status }) }
 }

@@ -7,10 +7,14 @@ import ./host { Host, TaskId }
 import ./personality { Layer, Misuse }
 import ./simulated_host { SimulatedHost }
 
-pub data Simulator { layer: Layer = Layer.new(), host: SimulatedHost = SimulatedHost.new() }
+pub data Simulator {
+  layer: Layer = Layer.new(),
+  host: SimulatedHost = SimulatedHost.new(),
+  memory: List<u8> = [],
+}
 
 pub fn Simulator.call(edit self, task: TaskId, packet: [u8]) -> Outcome fails Misuse {
-  with Host = edit @host { @layer.call(task, packet) }
+  with Host = edit @host { @layer.call(task, packet, edit @memory) }
 }
 
 pub fn Simulator.end_task(edit self, task: TaskId) fails Misuse {
@@ -21,7 +25,7 @@ pub fn Simulator.end_task(edit self, task: TaskId) fails Misuse {
 // finish without time passing.
 pub fn Simulator.next_reply(edit self) -> (TaskId, Reply)? fails Misuse {
   while @host.next_wakeup() is some(wakeup) {
-    outcome = with Host = edit @host { @layer.resume(wakeup.task, wakeup.slept) }
+    outcome = with Host = edit @host { @layer.resume(wakeup.task, wakeup.slept, edit @memory) }
     if outcome is :done(reply) { return (wakeup.task, reply) }
   }
 

@@ -4,7 +4,7 @@
 must not panic
 
 import ../guest { Handle, Status }
-import ../packets { Reset }
+import ../packets { Access, Reset }
 
 pub type Call =
   | exit
@@ -16,6 +16,12 @@ pub type Call =
   | create_lock(Bool)
   | release_lock(Handle)
   | wait(WaitCall)
+  | open_stream(u32, Access)
+  | read_stream(Handle, Buffer)
+  | write_stream(Handle, Buffer)
+
+// A range of the guest's memory, which may be out of bounds.
+pub data Buffer { address: u32, size: u32 }
 
 pub type Mode = any_one | all
 
@@ -55,6 +61,17 @@ pub fn decode(packet: [u8]) -> Call fails Status {
     }
     0x21 => :release_lock(decode_handle(flags, arguments))
     0x30 => :wait(decode_wait(flags, arguments))
+    0x40 => {
+      access = Access.all.first_where(access => access.flags == flags) else fail :bad_packet
+      if arguments.size != 4 { fail :bad_packet }
+      :open_stream(arguments.load_be32(0), access)
+    }
+    0x41 | 0x42 => {
+      if arguments.size != 16 { fail :bad_packet }
+      stream = decode_handle(flags, arguments[..8])
+      buffer = Buffer { address: arguments.load_be32(8), size: arguments.load_be32(12) }
+      if number == 0x41 { :read_stream(stream, buffer) } else { :write_stream(stream, buffer) }
+    }
     else => fail :unknown_call
   }
 }

@@ -16,6 +16,30 @@ test "each call has the layout that the README gives" {
     == [0x30, 1, 0, 0, 1, 2, 0, 0, 0, 1, 1, 2, 3, 4, 5, 6, 7, 8]
 }
 
+test "each call on a stream has the layout that the README gives" {
+  expect_layout(
+    packets.open_stream(258, :read_only),
+    [0x40, 1, 0, 0, 1, 2],
+    :open_stream(258, :read_only),
+  )
+  expect decode([0x40, 2, 0, 0, 0, 7]) == :open_stream(7, :write_only)
+  expect decode([0x40, 3, 0, 0, 0, 7]) == :open_stream(7, :read_write)
+  expect decode([0x40, 0, 0, 0, 0, 7]) fails :bad_packet
+
+  arguments: List<u8> = [1, 2, 3, 4, 5, 6, 7, 8, 0, 0, 1, 0, 0, 0, 0, 9]
+  buffer = Buffer { address: 256, size: 9 }
+  expect_layout(
+    packets.read_stream(sample, 256, 9),
+    [0x41, 0] + arguments,
+    :read_stream(sample, buffer),
+  )
+  expect_layout(
+    packets.write_stream(sample, 256, 9),
+    [0x42, 0] + arguments,
+    :write_stream(sample, buffer),
+  )
+}
+
 fn expect_layout(packed: [u8], bytes: [u8], call: Call) {
   expect packed == bytes
   expect decode(bytes) == call
@@ -30,7 +54,7 @@ test "a wait is unpacked as it was packed" (handles: List<Handle>, timeout_ms: u
   expect endless.mode == :all and endless.timeout is none
 }
 
-// A packet for each call, and the lowest flag that it doesn't define.
+// A packet for each call, and flags that it doesn't define.
 const samples: List<(List<u8>, u8)> = [
   (packets.exit(), 1),
   (packets.close(sample), 1),
@@ -41,6 +65,9 @@ const samples: List<(List<u8>, u8)> = [
   (packets.create_lock(), 2),
   (packets.release_lock(sample), 1),
   (packets.wait_any([sample, sample]), 2),
+  (packets.open_stream(7, :read_write), 7),
+  (packets.read_stream(sample, 0, 1), 1),
+  (packets.write_stream(sample, 0, 1), 1),
 ]
 
 test "a packet that's cut short, is too long or has an unknown flag is refused" {

@@ -40,5 +40,6 @@ fn Kernel.drop_reference(edit self, id: ObjectId) {
   @objects[id].references -= 1
   if @objects[id].references > 0 { return }
   if @states[id] is :held_lock(owner, _) { @remove_from_held(owner, id) }
+  if @states[id] is :stream(channel, _) { Host.close(channel) }
   @vacant_objects.push(id)
 }

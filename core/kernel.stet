@@ -1,11 +1,11 @@
 // The guest's kernel, rebuilt on the host's. Events, locks and their queues all live here, so the
 // host is only needed to stop and start tasks.
 
-part handles, locks, waits
+part handles, locks, streams, waits
 
 import ../guest { Handle, Outcome, Reply, Status }
-import ../host { Errno, Host, TaskId, Until }
-import ./calls { Call, Mode, WaitCall }
+import ../host { Channel, Host, TaskId, Until }
+import ./calls { Buffer, Call, Mode, WaitCall }
 import ./queues { Place, Pool, Queue }
 import ./slots { Slots }
 import ./states { ObjectId, State, TaskSlot }
@@ -34,6 +34,7 @@ type Activity =
   | running
   | waiting          // It's in the queue of each object that it wants.
   | released(Reply)  // It has been given its objects, but the host hasn't resumed it yet.
+  | transferring(Transfer)
 
 pub fn Kernel.new() -> Kernel { Kernel {} }
 
@@ -45,6 +46,10 @@ pub fn Kernel.end_task(edit self, task: TaskSlot) {
     :waiting => {
       Host.wake(@id_of(task))
       @leave_queues(task)
+    }
+    :transferring(transfer) => {
+      Host.wake(@id_of(task))
+      @drop_reference(transfer.stream)
     }
   }
 
@@ -64,7 +69,8 @@ fn Kernel.id_of(self, task: TaskSlot) -> TaskId { TaskId(@tasks.key_at(u32(task)
 fn Kernel.task(self, task: TaskSlot) -> edit Task { @tasks.at(u32(task)) }
 
 // Carries out a call for a task that's running.
-pub fn Kernel.execute(edit self, task: TaskSlot, call: Call) -> Outcome fails Status {
+pub fn Kernel.execute(edit self, task: TaskSlot, call: Call, edit memory: [u8]) -> Outcome
+    fails Status {
   value: u64 = match call {
     :exit => {
       @end_task(task)
@@ -81,17 +87,27 @@ pub fn Kernel.execute(edit self, task: TaskSlot, call: Call) -> Outcome fails St
     :create_lock(is_held) => u64(@open_handle(@create_lock(task, is_held)))
     :release_lock(handle) => u64(@release_lock(task, @resolve(handle)))
     :wait(wait) => return @wait(task, wait)
+    :open_stream(number, access) => {
+      channel = Host.open(number) catch errno { fail errno.status() }
+      u64(@open_handle(@create(:stream(channel, access))))
+    }
+    :read_stream(handle, buffer) =>
+      return @transfer(task, @plan(:reading, handle, buffer), edit memory)
+    :write_stream(handle, buffer) =>
+      return @transfer(task, @plan(:writing, handle, buffer), edit memory)
   }
 
   :done(Reply { value })
 }
 
 // Goes on with a blocked task's call, now that the host has ended its sleep.
-pub fn Kernel.resume(edit self, task: TaskSlot, slept: Duration) -> Outcome fails Status {
+pub fn Kernel.resume(edit self, task: TaskSlot, slept: Duration, edit memory: [u8]) -> Outcome
+    fails Status {
   match replace(edit @task(task).activity, :running) {
     :running => panic("only a blocked task is resumed")
     :waiting => @resume_wait(task, slept)
     :released(reply) => :done(reply)
+    :transferring(transfer) => @resume_transfer(task, transfer, edit memory)
   }
 }
 

@@ -1,7 +1,8 @@
 // The states of the guest's objects, and the rules for what a wait may take.
 
 import ../guest { Reply, Status }
-import ../packets { Reset }
+import ../host { Channel }
+import ../packets { Access, Reset }
 
 // An object's position in the list of states.
 pub type ObjectId = u32
@@ -17,12 +18,14 @@ pub type State =
   | free_lock
   | abandoned_lock  // Its owner ended, and nobody has taken it since.
   | held_lock(TaskSlot, Depth)
+  | stream(Channel, Access)
 
 pub fn State.is_ready(self, task: TaskSlot) -> Bool {
   match self {
     :event(_, is_set) => is_set
     :free_lock | :abandoned_lock => true
     :held_lock(owner, _) => owner == task
+    :stream(_, _) => false
   }
 }
 
@@ -33,7 +36,7 @@ pub fn State.taken_by(self, task: TaskSlot) -> State {
 
   match self {
     :event(:automatic, _) => :event(:automatic, false)
-    :event(:manual, _) => self
+    :event(:manual, _) | :stream(_, _) => self
     :free_lock | :abandoned_lock => :held_lock(task, 1)
     :held_lock(owner, depth) => :held_lock(owner, depth + 1)
   }
@@ -69,7 +72,7 @@ pub fn State.release(edit self, task: TaskSlot) -> Int fails Status {
       depth - 1
     }
     :held_lock(_, _) | :free_lock | :abandoned_lock => fail :not_owner
-    :event(_, _) => fail :wrong_type
+    :event(_, _) | :stream(_, _) => fail :wrong_type
   }
 }
 

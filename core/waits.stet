@@ -54,6 +54,7 @@ fn Kernel.prepare_wait(edit self, task: TaskSlot, call: WaitCall) fails Status {
   wait.wanted.clear()
   for position in 0..call.count() {
     id = @handles.get(u64(call.handle(position))) else fail :bad_handle
+    if @states[id] is :stream(_, _) { fail :wrong_type }
     if call.mode is :all {
       // One setting of an event can't be taken twice, even through two handles.
       if @objects[id].last_listed_in == @waits_begun { fail :bad_argument }

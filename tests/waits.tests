@@ -112,5 +112,5 @@ test "a blocked task can't call, and a running one can't be resumed"
   event = make(edit sim, ann, create_event(:automatic))
   expect sim.call(bo, wait_any([event])) == :blocked
   expect sim.call(bo, set_event(event)) fails :task_is_blocked
-  expect sim.layer.resume(ann, 0s) fails :task_is_running
+  expect sim.layer.resume(ann, 0s, edit sim.memory) fails :task_is_running
 }

@@ -1,0 +1,92 @@
+import ../guest { Handle, Status }
+import ../host { TaskId }
+import ../packets { close, create_lock, open_stream, read_stream, wait_any, write_stream }
+import ../simulator { Simulator }
+import ./helpers { make, ok, replies, reply, three_tasks }
+
+// The guest's memory has ten letters and then ten dots, and channel 7 holds four bytes.
+fn set_up(edit sim: Simulator) -> (TaskId, TaskId, Handle) {
+  sim.memory = copy "abcdefghij..........".bytes
+  sim.host.add_channel(7, capacity: 4)
+  (ann, bo, _) = three_tasks(edit sim)
+  (ann, bo, make(edit sim, ann, open_stream(7, :read_write)))
+}
+
+test "a long write finishes in pieces, as a reader makes room" {
+  var sim = Simulator {}
+  (ann, bo, stream) = set_up(edit sim)
+  expect sim.call(bo, read_stream(stream, 10, 10)) == :blocked
+  sim.host.interrupt(bo)
+  expect replies(edit sim).is_empty()
+
+  expect sim.call(ann, write_stream(stream, 0, 10)) == :blocked
+  expect replies(edit sim) == [(bo, ok(4))]
+  expect sim.call(bo, read_stream(stream, 14, 6)) == ok(4)
+  expect replies(edit sim) == [(ann, ok(10))]
+  expect sim.call(bo, read_stream(stream, 18, 2)) == ok(2)
+  expect sim.memory == "abcdefghijabcdefghij".bytes
+  expect sim.call(bo, close(stream)) == ok() and sim.host.open_count() == 0
+}
+
+test "after a hang-up, a writer learns how much it wrote, and a reader gets the rest" {
+  var sim = Simulator {}
+  (ann, bo, stream) = set_up(edit sim)
+  expect sim.call(ann, write_stream(stream, 0, 10)) == :blocked
+  sim.host.hang_up(7)
+  expect replies(edit sim) == [(ann, reply(:broken_stream, 4))]
+  expect sim.call(bo, read_stream(stream, 10, 10)) == ok(4)
+  expect sim.call(bo, read_stream(stream, 10, 10)) == reply(:end_of_stream)
+}
+
+test "a transfer that's refused or empty doesn't reach the host" {
+  var sim = Simulator {}
+  (ann, _, stream) = set_up(edit sim)
+  input = make(edit sim, ann, open_stream(7, :read_only))
+  output = make(edit sim, ann, open_stream(7, :write_only))
+  lock = make(edit sim, ann, create_lock())
+  expect sim.call(ann, write_stream(input, 0, 1)) == reply(:access_denied)
+  expect sim.call(ann, read_stream(output, 0, 1)) == reply(:access_denied)
+  expect sim.call(ann, read_stream(lock, 0, 1)) == reply(:wrong_type)
+  expect sim.call(ann, wait_any([lock, stream])) == reply(:wrong_type)
+  expect sim.call(ann, write_stream(stream, 11, 10)) == reply(:bad_address)
+  expect sim.call(ann, read_stream(stream, 0xffff_ffff, 0xffff_ffff)) == reply(:bad_address)
+  expect sim.call(ann, read_stream(input, 20, 0)) == ok(0)
+  expect sim.call(ann, write_stream(output, 0, 0)) == ok(0)
+  expect sim.host.call_count == 3
+}
+
+test "each of the host's failures is translated" {
+  var sim = Simulator {}
+  (ann, _, stream) = set_up(edit sim)
+  expect sim.call(ann, open_stream(8, :read_only)) == reply(:not_found)
+
+  (errno, status) =
+    each<(host.Errno, Status)>((host.io_error, :device_error), (host.Errno(77), :general_failure))
+  sim.host.fail_next(errno)
+  packet = each(open_stream(7, :read_only), read_stream(stream, 0, 1), write_stream(stream, 0, 1))
+  expect sim.call(ann, packet) == reply(status)
+}
+
+test "a channel stays open for a blocked transfer, until that ends in any way" {
+  var sim = Simulator {}
+  (ann, bo, stream) = set_up(edit sim)
+  expect sim.call(bo, read_stream(stream, 10, 10)) == :blocked
+  expect sim.call(ann, close(stream)) == ok() and sim.host.open_count() == 1
+  match each(0..3) {
+    0 => {
+      sim.host.hang_up(7)
+      expect replies(edit sim) == [(bo, reply(:end_of_stream))]
+    }
+    1 => {
+      sim.memory.truncate(15)
+      sim.host.interrupt(bo)
+      expect replies(edit sim) == [(bo, reply(:bad_address))]
+    }
+    else => {
+      sim.end_task(bo)
+      expect replies(edit sim).is_empty()
+    }
+  }
+
+  expect sim.host.open_count() == 0
+}
