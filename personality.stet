@@ -5,13 +5,14 @@
 
 pub module
 
-import ./core/calls
 import ./core/kernel { Kernel }
-import ./guest { Outcome, Reply }
+import ./core/recorder { Recorder }
+import ./guest { Outcome }
 import ./host { Host, TaskId }
+import ./tracing { Cause, Translation }
 
 // One guest process, whose tasks share its handles.
-pub type Layer { kernel: Kernel }
+pub type Layer { kernel: Kernel, is_tracing: Bool = false, translations: List<Translation> = [] }
 
 // A mistake by the program that runs the tasks. The guest's own mistakes get a Status instead.
 pub type Misuse = no_such_task | task_is_blocked | task_is_running
@@ -33,7 +34,12 @@ pub fn Layer.start_task(edit self) -> TaskId { @kernel.start_task() }
 // Ends a task, even one that's blocked, and abandons its locks. If it's asleep, the host is told to
 // wake it, and resuming it then returns `:ended`.
 pub fn Layer.end_task(edit self, task: TaskId) fails Misuse uses Host {
-  @kernel.end_task(@kernel.find_task(task) else fail :no_such_task)
+  slot = @kernel.find_task(task) else fail :no_such_task
+  if not @is_tracing { return @kernel.end_task(slot) }
+
+  var recording = Recorder {}
+  with Host = edit recording { @kernel.end_task(slot) }
+  @record(task, :end_task, recording, :ended)
 }
 
 // Carries out one of a task's calls. `memory` is the guest's, which only reads and writes use.
@@ -41,7 +47,12 @@ pub fn Layer.call(edit self, task: TaskId, packet: [u8], edit memory: [u8]) -> O
     uses Host {
   slot = @kernel.find_task(task) else fail :no_such_task
   if @kernel.is_blocked(slot) { fail :task_is_blocked }
-  @kernel.execute(slot, calls.decode(packet), edit memory) catch status { :done(Reply { status }) }
+  if not @is_tracing { return @kernel.call(slot, packet, edit memory) }
+
+  var recording = Recorder {}
+  outcome = with Host = edit recording { @kernel.call(slot, packet, edit memory) }
+  @record(task, :call(packet), recording, outcome)
+  outcome
 }
 
 // Goes on with a blocked task's call. Call it once each time that the host ends the task's sleep,
@@ -52,5 +63,26 @@ pub fn Layer.resume(edit self, task: TaskId, slept: Duration, edit memory: [u8])
 
   slot = @kernel.find_task(task) else return :ended
   if not @kernel.is_blocked(slot) { fail :task_is_running }
-  @kernel.resume(slot, slept, edit memory) catch status { :done(Reply { status }) }
+  if not @is_tracing { return @kernel.resume(slot, slept, edit memory) }
+
+  var recording = Recorder {}
+  outcome = with Host = edit recording { @kernel.resume(slot, slept, edit memory) }
+  @record(task, :resume(slept), recording, outcome)
+  outcome
+}
+
+// Tracing is off at first. While it's on, the trace grows until it's taken.
+pub fn Layer.set_tracing(edit self, is_on: Bool) { @is_tracing = is_on }
+
+// Returns the translations that have been traced since it was last called, oldest first.
+pub fn Layer.take_trace(edit self) -> List<Translation> { replace(edit @translations, []) }
+
+fn Layer.record(
+  edit self,
+  task: TaskId,
+  take cause: Cause,
+  take recording: Recorder,
+  outcome: Outcome,
+) {
+  @translations.push(Translation { task, cause, host_calls: recording.lines, outcome })
 }

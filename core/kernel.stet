@@ -69,7 +69,11 @@ fn Kernel.id_of(self, task: TaskSlot) -> TaskId { TaskId(@tasks.key_at(u32(task)
 fn Kernel.task(self, task: TaskSlot) -> edit Task { @tasks.at(u32(task)) }
 
 // Carries out a call for a task that's running.
-pub fn Kernel.execute(edit self, task: TaskSlot, call: Call, edit memory: [u8]) -> Outcome
+pub fn Kernel.call(edit self, task: TaskSlot, packet: [u8], edit memory: [u8]) -> Outcome {
+  @execute(task, calls.decode(packet), edit memory) catch status { :done(Reply { status }) }
+}
+
+fn Kernel.execute(edit self, task: TaskSlot, call: Call, edit memory: [u8]) -> Outcome
     fails Status {
   value: u64 = match call {
     :exit => {
@@ -101,11 +105,10 @@ pub fn Kernel.execute(edit self, task: TaskSlot, call: Call, edit memory: [u8]) 
 }
 
 // Goes on with a blocked task's call, now that the host has ended its sleep.
-pub fn Kernel.resume(edit self, task: TaskSlot, slept: Duration, edit memory: [u8]) -> Outcome
-    fails Status {
+pub fn Kernel.resume(edit self, task: TaskSlot, slept: Duration, edit memory: [u8]) -> Outcome {
   match replace(edit @task(task).activity, :running) {
     :running => panic("only a blocked task is resumed")
-    :waiting => @resume_wait(task, slept)
+    :waiting => @resume_wait(task, slept) catch status { :done(Reply { status }) }
     :released(reply) => :done(reply)
     :transferring(transfer) => @resume_transfer(task, transfer, edit memory)
   }

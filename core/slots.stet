@@ -13,6 +13,11 @@ pub fn Slots.new() -> Slots<T> { Slots { slots: [], vacant: [] } }
 
 pub fn index_of(key: u64) -> u32 { u32.wrap(key) }
 
+// Writes a key for people to read: "3" for the first use of slot 3, and "3.2" for the second.
+pub fn short_name(key: u64) -> Text {
+  if key >> 32 == 1 { "{index_of(key)}" } else { "{index_of(key)}.{key >> 32}" }
+}
+
 pub fn Slots.insert(edit self, take value: T) -> u64 {
   index = @vacant.pop() else {
     @slots.push(Slot {})
