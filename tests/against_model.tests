@@ -1,0 +1,126 @@
+// Five tasks make random calls, in a random order, on both the layer and the model.
+
+import random { Rng }
+import ../guest { Handle, Outcome, Reply, Status }
+import ../host { TaskId }
+import ../packets
+import ../simulator { Simulator }
+import ./helpers { make, reply }
+import ./model { Model, Object }
+
+// `tasks` and `handles` have the layer's name for each of the model's numbers.
+type Pair { sim: Simulator, model: Model, tasks: List<TaskId>, handles: List<Handle>, rng: Rng }
+
+test "the layer gives the model's replies, and uses the host only to sleep and wake" (
+  seed: u64,
+  is_tracing: Bool,
+) {
+  var pair = Pair {
+    sim: Simulator {},
+    model: Model(),
+    tasks: [],
+    handles: [],
+    rng: random.new(seed),
+  }
+
+  pair.sim.layer.set_tracing(is_tracing)
+  for task in 0..5 {
+    pair.tasks.push(pair.sim.layer.start_task())
+    pair.create(task)
+  }
+
+  for _ in 0..300 {
+    if pair.rng.below(3) == 0 { pair.run_woken_tasks() }
+    calls_before = pair.sim.host.call_count - pair.model.host_calls
+    pair.step(pair.rng.below(5))
+    expect pair.sim.host.call_count - pair.model.host_calls == calls_before
+  }
+}
+
+fn Pair.run_woken_tasks(edit self) {
+  var replies = Map<Int, Reply>()
+  while @sim.next_reply() is some((id, answer)) {
+    replies[@tasks.find(id) else panic("a task that ended got a reply")] = answer
+  }
+
+  expect replies == @model.run()
+}
+
+fn Pair.step(edit self, task: Int) {
+  match @rng.below(20) {
+    0 => {
+      time = @rng.below(10)
+      @sim.host.advance(time * 1ms)
+      @model.now += time
+    }
+    1 => @sim.host.interrupt(@tasks[task])
+    2 => {
+      @sim.end_task(@tasks[task])
+      @model.end_task(task)
+      @tasks[task] = @sim.layer.start_task()
+    }
+    else => if not @model.is_blocked(task) { @call(task) }
+  }
+}
+
+fn Pair.call(edit self, task: Int) {
+  number = @pick_handle()
+  handle = @handles[number]
+  (packet, expected) = match @rng.below(40) {
+    0 => return @create(task)
+    1 => return @duplicate(task, number)
+    2 => (packets.close(handle), caught(() => @model.close(number)))
+    3..=12 => (packets.set_event(handle), caught(() => @model.change_event(number, true)))
+    13..=17 => (packets.reset_event(handle), caught(() => @model.change_event(number, false)))
+    18..=29 => (packets.release_lock(handle), caught(() => @model.release(task, number)))
+    else => return @wait(task)
+  }
+
+  expect @sim.call(@tasks[task], packet) == expected
+}
+
+fn Pair.create(edit self, task: Int) {
+  flag = @rng.below(2) == 0
+  (packet, object) = match @rng.below(3) {
+    0 => (packets.create_event(:automatic, flag), Object { is_set: flag })
+    1 => (packets.create_event(:manual, flag), Object { is_manual: true, is_set: flag })
+    _ if flag => (packets.create_lock(true), Object { is_lock: true, owner: task, holds: 1 })
+    else => (packets.create_lock(false), Object { is_lock: true })
+  }
+
+  @handles.push(make(edit @sim, @tasks[task], packet))
+  @model.create(object)
+}
+
+fn Pair.duplicate(edit self, task: Int, number: Int) {
+  packet = packets.duplicate(@handles[number])
+  @model.duplicate(number) catch status {
+    expect @sim.call(@tasks[task], packet) == reply(status)
+    return
+  }
+
+  @handles.push(make(edit @sim, @tasks[task], packet))
+}
+
+fn Pair.wait(edit self, task: Int) {
+  wants_all = @rng.below(2) == 0
+  numbers = List.filled_by(1 + @rng.below(3), _ => @pick_handle())
+  handles = numbers.map(number => @handles[number])
+  timeout: Int? = if @rng.below(3) == 0 { none } else { 5 * @rng.below(3) }
+  timeout_ms = timeout.map(time => u32(time)) else packets.infinite
+  packet = if wants_all {
+    packets.wait_all(handles, timeout_ms)
+  } else {
+    packets.wait_any(handles, timeout_ms)
+  }
+
+  expect @sim.call(@tasks[task], packet)
+    == caught(() => @model.wait(task, wants_all, numbers, timeout))
+}
+
+// Picks one of the latest few, so that tasks often compete.
+fn Pair.pick_handle(edit self) -> Int { @handles.size - 1 - @rng.below(5) }
+
+fn caught(call: fn() -> Outcome fails Status) -> Outcome {
+  call() catch status { reply(status) }
+}

@@ -1,0 +1,147 @@
+// A slow and plain guest kernel, written from the spec. It shares no code with the layer. It has no
+// queues, never frees an object, and looks at every sleeper again after each change.
+
+import ../guest { Outcome, Reply, Status }
+
+pub data Object {
+  is_lock: Bool = false,
+  is_manual: Bool = false,
+  is_set: Bool = false,
+  owner: Int? = none,
+  holds: Int = 0,
+  is_abandoned: Bool = false,
+}
+
+data Waiter { task: Int, wants_all: Bool, objects: List<Int>, deadline: Int? }
+
+// Tasks and handles are numbered from 0, and times are in milliseconds.
+pub type Model {
+  objects: List<Object> = [],
+  handles: List<Int?> = [],
+  locks_by_age: List<Int> = [],
+  sleepers: List<Waiter> = [],
+  released: Map<Int, Reply> = Map(),
+  pub now: Int = 0,
+  pub readonly host_calls: Int = 0,  // Not counting the sleeps that follow an early wake.
+}
+
+pub fn Model.new() -> Model { Model {} }
+
+pub fn Model.is_blocked(self, task: Int) -> Bool {
+  @released.has(task) or @sleepers.any(sleeper => sleeper.task == task)
+}
+
+pub fn Model.create(edit self, object: Object) {
+  if object.owner is not none { @locks_by_age.push(@objects.size) }
+  @handles.push(@objects.size)
+  @objects.push(object)
+}
+
+pub fn Model.duplicate(edit self, handle: Int) fails Status { @handles.push(@find(handle)) }
+
+pub fn Model.close(edit self, handle: Int) -> Outcome fails Status {
+  _ = @find(handle)
+  @handles[handle] = none
+  :done(Reply {})
+}
+
+pub fn Model.change_event(edit self, handle: Int, is_set: Bool) -> Outcome fails Status {
+  id = @find(handle)
+  if @objects[id].is_lock { fail :wrong_type }
+  was_set = replace(edit @objects[id].is_set, is_set)
+  @settle()
+  :done(Reply { value: u64(Int(was_set)) })
+}
+
+pub fn Model.release(edit self, task: Int, handle: Int) -> Outcome fails Status {
+  id = @find(handle)
+  if not @objects[id].is_lock { fail :wrong_type }
+  if @objects[id].owner != task { fail :not_owner }
+  holds = @objects[id].holds - 1
+  @objects[id] = Object { is_lock: true, owner: if holds > 0 { task } else { none }, holds }
+  @settle()
+  :done(Reply { value: u64(holds) })
+}
+
+pub fn Model.wait(edit self, task: Int, wants_all: Bool, handles: [Int], timeout: Int?) -> Outcome
+    fails Status {
+  if handles.is_empty() { fail :bad_argument }
+  var objects = List<Int>()
+  for handle in handles {
+    if wants_all and objects.has(@find(handle)) { fail :bad_argument }
+    objects.push(@find(handle))
+  }
+
+  waiter = Waiter { task, wants_all, objects, deadline: timeout.map(time => @now + time) }
+  if @satisfy(waiter) is some(reply) { return :done(reply) }
+  if timeout == 0 { return :done(Reply { status: :timed_out }) }
+  @sleepers.push(waiter)
+  @host_calls += 1
+  :blocked
+}
+
+pub fn Model.end_task(edit self, task: Int) {
+  @host_calls += @sleepers.count(sleeper => sleeper.task == task)
+  @sleepers.retain(sleeper => sleeper.task != task)
+  _ = @released.swap_remove(task)
+  for id in @locks_by_age.filter(id => @objects[id].owner == task) {
+    @objects[id] = Object { is_lock: true, is_abandoned: true }
+    @settle()
+  }
+}
+
+// Returns the reply of each task that has been released or has timed out.
+pub fn Model.run(edit self) -> Map<Int, Reply> {
+  var replies = replace(edit @released, Map())
+  for sleeper in @sleepers {
+    if sleeper.deadline is some(deadline) and deadline <= @now {
+      replies[sleeper.task] = Reply { status: :timed_out }
+    }
+  }
+
+  @sleepers.retain(sleeper => not replies.has(sleeper.task))
+  replies
+}
+
+fn Model.find(self, handle: Int) -> Int fails Status { @handles[handle] else fail :bad_handle }
+
+fn Model.settle(edit self) {
+  for sleeper in replace(edit @sleepers, []) {
+    if @satisfy(sleeper) is some(reply) {
+      @released[sleeper.task] = reply
+      @host_calls += 1
+    } else {
+      @sleepers.push(sleeper)
+    }
+  }
+}
+
+fn Model.satisfy(edit self, waiter: Waiter) -> Reply? {
+  ready = waiter.objects.map(id => {
+    object = @objects[id]
+    if object.is_lock { object.owner is none or object.owner == waiter.task } else { object.is_set }
+  })
+
+  first = try ready.find(true)
+  if waiter.wants_all and ready.has(false) { return none }
+  var reply = Reply { value: u64(first) }
+  for position, id in waiter.objects {
+    if not waiter.wants_all and position != first { continue }
+    edit object = @objects[id]
+    if object.is_abandoned and reply.status == :ok {
+      reply = Reply { status: :abandoned, value: u64(position) }
+    }
+
+    if object.is_lock {
+      if object.holds == 0 {
+        @locks_by_age = @locks_by_age.filter(other => other != id) + [id]
+      }
+
+      object = Object { is_lock: true, owner: waiter.task, holds: object.holds + 1 }
+    } else {
+      object.is_set = object.is_manual
+    }
+  }
+
+  reply
+}
