@@ -1,0 +1,111 @@
+// Runs large loads through the built package, checks their replies, and prints what they took.
+
+import ../guest { Handle, Outcome, Reply }
+import ../host { TaskId }
+import ../packets
+import ../simulator { Simulator }
+
+const count = 1_000_000
+const ok = Outcome.done(Reply {})
+
+fn main() {
+  measure("set an event and take it", set_and_take)
+  measure("take a lock and release it", lock_and_release)
+  measure("block, wake and resume", hand_over)
+  measure("queue on one event, and be released in turn", long_queue)
+  measure("queue on one event, and time out", many_timeouts)
+  measure("set one event of a single wait for all", long_wait)
+  measure("create a lock, and abandon it", abandon_locks)
+}
+
+fn measure(title: Str, load: fn(edit Simulator, TaskId)) {
+  var sim = Simulator {}
+  task = sim.layer.start_task()
+  start = Clock.monotonic()
+  load(edit sim, task)
+  nanoseconds = (Clock.monotonic() - start).micros() * 1000 / count
+  Console.print("{title}: {nanoseconds} ns each, {sim.host.call_count} host calls in all")
+}
+
+fn set_and_take(edit sim: Simulator, task: TaskId) {
+  event = create(edit sim, task, packets.create_event(:automatic))
+  alternate(edit sim, task, packets.set_event(event), packets.wait_any([event]))
+}
+
+fn lock_and_release(edit sim: Simulator, task: TaskId) {
+  lock = create(edit sim, task, packets.create_lock())
+  alternate(edit sim, task, packets.wait_any([lock]), packets.release_lock(lock))
+}
+
+fn alternate(edit sim: Simulator, task: TaskId, first: [u8], second: [u8]) {
+  for _ in 0..count {
+    run(edit sim, task, first, ok)
+    run(edit sim, task, second, ok)
+  }
+
+  if sim.host.call_count > 0 { panic("the host was called") }
+}
+
+fn hand_over(edit sim: Simulator, task: TaskId) {
+  event = create(edit sim, task, packets.create_event(:automatic))
+  waiter = sim.layer.start_task()
+  (wait, set) = (packets.wait_any([event]), packets.set_event(event))
+  for _ in 0..count {
+    run(edit sim, waiter, wait, :blocked)
+    run(edit sim, task, set, ok)
+    finish(edit sim, waiter, Reply {})
+  }
+}
+
+fn long_queue(edit sim: Simulator, task: TaskId) {
+  event = create(edit sim, task, packets.create_event(:automatic))
+  waiters = List.filled_by(count, _ => sim.layer.start_task())
+  for waiter in waiters { run(edit sim, waiter, packets.wait_any([event]), :blocked) }
+  for waiter in waiters {
+    run(edit sim, task, packets.set_event(event), ok)
+    finish(edit sim, waiter, Reply {})
+  }
+}
+
+fn many_timeouts(edit sim: Simulator, task: TaskId) {
+  event = create(edit sim, task, packets.create_event(:automatic))
+  waiters = List.filled_by(count, _ => sim.layer.start_task())
+  for position, waiter in waiters {
+    run(edit sim, waiter, packets.wait_any([event], u32(count - position)), :blocked)
+  }
+
+  for waiter in reverse waiters { finish(edit sim, waiter, Reply { status: :timed_out }) }
+}
+
+fn long_wait(edit sim: Simulator, task: TaskId) {
+  events = List.filled_by(count, _ => create(edit sim, task, packets.create_event(:automatic)))
+  waiter = sim.layer.start_task()
+  run(edit sim, waiter, packets.wait_all(events), :blocked)
+  for event in events { run(edit sim, task, packets.set_event(event), ok) }
+  finish(edit sim, waiter, Reply {})
+}
+
+fn abandon_locks(edit sim: Simulator, task: TaskId) {
+  locks = List.filled_by(count, _ => create(edit sim, task, packets.create_lock(is_held: true)))
+  run(edit sim, task, packets.exit(), :ended)
+  heir = sim.layer.start_task()
+  run(edit sim, heir, packets.wait_all(locks), :done(Reply { status: :abandoned }))
+}
+
+fn call(edit sim: Simulator, task: TaskId, packet: [u8]) -> Outcome {
+  sim.call(task, packet) catch misuse { panic("{misuse}") }
+}
+
+fn run(edit sim: Simulator, task: TaskId, packet: [u8], expected: Outcome) {
+  if call(edit sim, task, packet) != expected { panic("a call had the wrong outcome") }
+}
+
+fn create(edit sim: Simulator, task: TaskId, packet: [u8]) -> Handle {
+  :done(reply) = call(edit sim, task, packet) else panic("the call has no reply")
+  reply.handle() else panic("the call failed")
+}
+
+fn finish(edit sim: Simulator, task: TaskId, expected: Reply) {
+  finished = sim.wait_for_reply() catch misuse { panic("{misuse}") }
+  if finished != (task, expected) { panic("a blocked call had the wrong reply") }
+}
