@@ -22,12 +22,8 @@ fn Kernel.plan(self, direction: Direction, handle: Handle, buffer: Buffer) -> Tr
 }
 
 // Takes a transfer as far as it can go, and blocks the task if it isn't finished.
-fn Kernel.transfer(
-  edit self,
-  task: TaskSlot,
-  take transfer: Transfer,
-  edit memory: [u8],
-) -> Outcome {
+fn Kernel.transfer(edit self, task: TaskSlot, planned: Transfer, edit memory: [u8]) -> Outcome {
+  var transfer = planned
   status = transfer.advance(edit memory) else {
     @block_on_stream(task, transfer) catch refusal { return :done(transfer.reply(refusal)) }
     return :blocked
