@@ -27,6 +27,8 @@ pub table Status  | code: u32 {
   general_failure | 0x8003_0006
 }
 
+claim every status: Status { status is :ok or 0xffff < status.code < (1 << 32) - 0xffff }
+
 pub fn Status.is_error(self) -> Bool { @code >= 0x8000_0000 }
 
 // What a call leaves in the guest's two result registers, which get `status.code` and `value`. The

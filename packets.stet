@@ -47,11 +47,15 @@ pub fn release_lock(lock: Handle) -> List<u8> { on_handle(0x21, lock) }
 
 // Takes the first object in the list that's ready, and replies with its position.
 pub fn wait_any(handles: [Handle], timeout_ms: u32 = infinite) -> List<u8> {
+  require handles.size < 1 << 32
+
   wait(0, handles, timeout_ms)
 }
 
 // Takes every object in the list at once, or none of them.
 pub fn wait_all(handles: [Handle], timeout_ms: u32 = infinite) -> List<u8> {
+  require handles.size < 1 << 32
+
   wait(1, handles, timeout_ms)
 }
 
@@ -80,6 +84,8 @@ fn on_handle(number: u8, handle: Handle) -> List<u8> {
 }
 
 fn wait(flags: u8, handles: [Handle], timeout_ms: u32) -> List<u8> {
+  require handles.size < 1 << 32
+
   var packet: List<u8> = [0x30, flags]
   packet.put_be32(timeout_ms)
   packet.put_be32(u32(handles.size))

@@ -75,6 +75,10 @@ pub fn Kernel.call(edit self, task: TaskSlot, packet: [u8], edit memory: [u8]) -
 
 fn Kernel.execute(edit self, task: TaskSlot, call: Call, edit memory: [u8]) -> Outcome
     fails Status {
+  claim if call is :duplicate(_) | :create_event(_, _) | :reset_event(_) | :create_lock(_) {
+    avoids_host()
+  }
+
   value: u64 = match call {
     :exit => {
       @end_task(task)
@@ -118,4 +122,13 @@ pub fn Kernel.resume(edit self, task: TaskSlot, slept: Duration, edit memory: [u
 fn Kernel.block(edit self, task: TaskSlot, activity: Activity, until: Until) fails Status {
   Host.sleep(@id_of(task), until) catch errno { fail errno.status() }
   @task(task).activity = activity
+}
+
+spec fn avoids_host() -> Bool {
+  Host.sleep never called
+    and Host.wake never called
+    and Host.open never called
+    and Host.send never called
+    and Host.receive never called
+    and Host.close never called
 }

@@ -11,6 +11,8 @@ fn Kernel.create_lock(edit self, task: TaskSlot, is_held: Bool) -> ObjectId {
 
 // Returns how many holds the task still has.
 fn Kernel.release_lock(edit self, task: TaskSlot, id: ObjectId) -> Int fails Status {
+  claim if (old @objects).get(id) is some(object) and object.waiters.is_empty() { avoids_host() }
+
   holds = @states[id].release(task)
   if holds == 0 {
     @remove_from_held(task, id)

@@ -15,6 +15,21 @@ type Wait {
 }
 
 fn Kernel.wait(edit self, task: TaskSlot, call: WaitCall) -> Outcome fails Status {
+  spec before = old self
+  spec has_taken = succeeds and result is :done(reply) and reply.status is not :timed_out
+
+  // A wait that blocks, times out or is refused consumes nothing.
+  claim has_taken or @states == before.states
+  claim if succeeds { has_taken == before.can_meet(call, task) }
+
+  claim if has_taken and call.mode is :any_one and result is :done(reply) {
+    reply.value < call.count()
+      and before.is_ready(call.handle(Int(reply.value)), task)
+      and every earlier in 0..Int(reply.value) { not before.is_ready(call.handle(earlier), task) }
+  }
+
+  claim if before.can_meet(call, task) or call.timeout == 0s { avoids_host() }
+
   @prepare_wait(task, call)
   if @try_to_take(task) is some(reply) { return :done(reply) }
   if call.timeout == 0s { return :done(Reply { status: :timed_out }) }
@@ -46,6 +61,14 @@ fn Kernel.sleep_in_queues(edit self, task: TaskSlot, time_left: Duration?) -> Ou
 
 // Checks the whole list before anything is taken, and stores it as the task's wait.
 fn Kernel.prepare_wait(edit self, task: TaskSlot, call: WaitCall) fails Status {
+  claim if succeeds {
+    @task(task).wait.mode == call.mode
+      and @task(task).wait.wanted.size == call.count()
+      and every position, id in @task(task).wait.wanted {
+        @handles.get(u64(call.handle(position))) == id
+      }
+  }
+
   if call.count() == 0 { fail :bad_argument }
   @waits_begun += 1
   edit wait = @tasks.at(u32(task)).wait
@@ -53,6 +76,9 @@ fn Kernel.prepare_wait(edit self, task: TaskSlot, call: WaitCall) fails Status {
   wait.blocker = 0
   wait.wanted.clear()
   for position in 0..call.count() {
+    invariant wait.wanted.size == position
+    invariant every at, id in wait.wanted { @handles.get(u64(call.handle(at))) == id }
+
     id = @handles.get(u64(call.handle(position))) else fail :bad_handle
     if @states[id] is :stream(_, _) { fail :wrong_type }
     if call.mode is :all {
@@ -105,6 +131,9 @@ fn Kernel.leave_queues(edit self, task: TaskSlot) {
 
 // Returns whether the event was set already. If it was, its waiters are held up by something else.
 fn Kernel.set_event(edit self, id: ObjectId) -> Bool fails Status {
+  claim if (old @states).get(id) is some(:event(:automatic, _)) { Host.wake.calls.size <= 1 }
+  claim if (old @objects).get(id) is some(object) and object.waiters.is_empty() { avoids_host() }
+
   if @states[id].change_event(true) { return true }
   if @states[id] is :event(:manual, _) {
     @release_every_waiter(id)
@@ -133,9 +162,24 @@ fn Kernel.release_every_waiter(edit self, id: ObjectId) {
 }
 
 fn Kernel.try_to_release(edit self, task: TaskSlot) -> Bool {
+  // A task that stays asleep consumes nothing, and one that's released is woken.
+  claim result or @states == old @states
+  claim Host.wake.calls.size == Int(result)
+
   reply = @try_to_take(task) else return false
   @leave_queues(task)
   @task(task).activity = :released(reply)
   Host.wake(@id_of(task))
   true
+}
+
+spec fn Kernel.is_ready(self, handle: Handle, task: TaskSlot) -> Bool {
+  @handles.get(u64(handle)) is some(id) and id < @states.size and @states[id].is_ready(task)
+}
+
+spec fn Kernel.can_meet(self, call: WaitCall, task: TaskSlot) -> Bool {
+  match call.mode {
+    :any_one => any position in 0..call.count() { @is_ready(call.handle(position), task) }
+    :all => every position in 0..call.count() { @is_ready(call.handle(position), task) }
+  }
 }
