@@ -16,3 +16,19 @@
 5. A lock has one owner at a time, until that task has released it as often as it took it, or ends.
 6. No task stays asleep when it could have what it waits for.
 7. A call that needn't block, wakes nobody and uses no stream doesn't touch the host.
+
+## Other rules
+- Waiters are served oldest first. A wait for all that can't be met is passed over, and can starve.
+- A waiter gets its objects during the call that releases it. So a later reset, or a timeout that it
+  hasn't been resumed for, doesn't undo that. If it's ended before it runs, the event stays taken.
+- Setting an event that's already set does nothing. Settings aren't counted.
+- A wait's whole list is checked, in order, before anything is taken. An empty list is
+  `bad_argument`, and so is a wait for all that names one object twice. A stream is `wrong_type`.
+- A packet with too few or too many bytes, an unknown flag, or a stream opened for neither reading
+  nor writing is `bad_packet`.
+- A layer's tasks share its handles, which outlive the task that made them. There's no quota on
+  them, and dropping a layer doesn't close its streams' channels.
+- Closing a handle doesn't disturb a call that's blocked on its object, and doesn't release a lock.
+- A task that ends gives up its locks one at a time, in the order that it took them.
+- A read or a write of 0 bytes succeeds at once. Neither has a timeout. If a write blocks partway,
+  another task's bytes may come between its pieces.
