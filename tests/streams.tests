@@ -1,5 +1,5 @@
 import ../guest { Handle, Status }
-import ../host { TaskId }
+import ../host { Errno, Host, TaskId, Until }
 import ../packets { close, create_lock, open_stream, read_stream, wait_any, write_stream }
 import ../simulator { Simulator }
 import ./helpers { make, ok, replies, reply, three_tasks }
@@ -61,7 +61,7 @@ test "each of the host's failures is translated" {
   expect sim.call(ann, open_stream(8, :read_only)) == reply(:not_found)
 
   (errno, status) =
-    each<(host.Errno, Status)>((host.io_error, :device_error), (host.Errno(77), :general_failure))
+    each<(Errno, Status)>((host.io_error, :device_error), (Errno(77), :general_failure))
   sim.host.fail_next(errno)
   packet = each(open_stream(7, :read_only), read_stream(stream, 0, 1), write_stream(stream, 0, 1))
   expect sim.call(ann, packet) == reply(status)
@@ -89,4 +89,30 @@ test "a channel stays open for a blocked transfer, until that ends in any way" {
   }
 
   expect sim.host.open_count() == 0
+}
+
+type Sleepless {}
+
+Sleepless is Host {
+  fn sleep(self, _task: TaskId, _until: Until) fails Errno { fail host.out_of_memory }
+
+  forward wake, open, send, receive, close
+}
+
+test "if the host refuses a sleep, a transfer reports what it moved, and lets go of the channel" {
+  var sim = Simulator {}
+  (ann, _, stream) = set_up(edit sim)
+  sim.layer.set_tracing(true)
+  with Host = edit sim.host {
+    with Host = Sleepless {} {
+      expect sim.layer.call(ann, read_stream(stream, 10, 10), edit sim.memory)
+        == reply(:no_resources)
+      expect sim.layer.call(ann, write_stream(stream, 0, 10), edit sim.memory)
+        == reply(:no_resources, 4)
+    }
+  }
+
+  translations = sim.layer.take_trace()
+  expect translations[0].host_calls[1] == "sleep(task 0, until channel 1 is readable) = errno 12"
+  expect sim.call(ann, close(stream)) == ok() and sim.host.open_count() == 0
 }
