@@ -14,7 +14,10 @@ fn main() {
   measure("block, wake and resume", hand_over)
   measure("queue on one event, and be released in turn", long_queue)
   measure("queue on one event, and time out", many_timeouts)
+  measure("queue on one event, and be released together", broadcast)
+  measure("queue on one event, and be passed over", pass_over)
   measure("set one event of a single wait for all", long_wait)
+  measure("list one event in a single wait for any", wide_wait)
   measure("create a lock, and abandon it", abandon_locks)
 }
 
@@ -77,12 +80,39 @@ fn many_timeouts(edit sim: Simulator, task: TaskId) {
   for waiter in reverse waiters { finish(edit sim, waiter, Reply { status: :timed_out }) }
 }
 
+fn broadcast(edit sim: Simulator, task: TaskId) {
+  event = create(edit sim, task, packets.create_event(:manual))
+  waiters = List.filled_by(count, _ => sim.layer.start_task())
+  for waiter in waiters { run(edit sim, waiter, packets.wait_any([event]), :blocked) }
+  run(edit sim, task, packets.set_event(event), ok)
+  for waiter in waiters { finish(edit sim, waiter, Reply {}) }
+}
+
+fn pass_over(edit sim: Simulator, task: TaskId) {
+  event = create(edit sim, task, packets.create_event(:automatic))
+  unset = create(edit sim, task, packets.create_event(:automatic))
+  held_up = packets.wait_all([event, unset])
+  for _ in 0..count { run(edit sim, sim.layer.start_task(), held_up, :blocked) }
+  waiter = sim.layer.start_task()
+  run(edit sim, waiter, packets.wait_any([event]), :blocked)
+  run(edit sim, task, packets.set_event(event), ok)
+  finish(edit sim, waiter, Reply {})
+}
+
 fn long_wait(edit sim: Simulator, task: TaskId) {
   events = List.filled_by(count, _ => create(edit sim, task, packets.create_event(:automatic)))
   waiter = sim.layer.start_task()
   run(edit sim, waiter, packets.wait_all(events), :blocked)
   for event in events { run(edit sim, task, packets.set_event(event), ok) }
   finish(edit sim, waiter, Reply {})
+}
+
+fn wide_wait(edit sim: Simulator, task: TaskId) {
+  events = List.filled_by(count, _ => create(edit sim, task, packets.create_event(:automatic)))
+  waiter = sim.layer.start_task()
+  run(edit sim, waiter, packets.wait_any(events), :blocked)
+  run(edit sim, task, packets.set_event(events[count - 1]), ok)
+  finish(edit sim, waiter, Reply { value: count - 1 })
 }
 
 fn abandon_locks(edit sim: Simulator, task: TaskId) {
