@@ -1,4 +1,4 @@
-// Five tasks make random calls, in a random order, on both the layer and the model.
+// Tasks make random calls, in a random order, on both the layer and the model.
 
 import random { Rng }
 import ../guest { Handle, Outcome, Reply, Status }
@@ -8,31 +8,48 @@ import ../simulator { Simulator }
 import ./helpers { make, reply }
 import ./model { Model, Object }
 
+data Scale {
+  task_count: Size,
+  handle_count: Size,  // Calls only use this many of the latest handles, so tasks often compete.
+  longest_list: Size,
+  tick_ms: Int,  // Timeouts and the clock's steps are multiples of this.
+}
+
 // `tasks` and `handles` have the layer's name for each of the model's numbers.
-type Pair { sim: Simulator, model: Model, tasks: List<TaskId>, handles: List<Handle>, rng: Rng }
+type Pair {
+  scale: Scale,
+  rng: Rng,
+  sim: Simulator = Simulator {},
+  model: Model = Model(),
+  tasks: List<TaskId> = [],
+  handles: List<Handle> = [],
+}
 
 test "the layer gives the model's replies, and uses the host only to sleep and wake" (
   seed: u64,
   is_tracing: Bool,
 ) {
-  var pair = Pair {
-    sim: Simulator {},
-    model: Model(),
-    tasks: [],
-    handles: [],
-    rng: random.new(seed),
-  }
+  compare(Scale { task_count: 5, handle_count: 5, longest_list: 3, tick_ms: 1 }, seed, is_tracing)
+}
 
+test "it agrees with the model when many tasks share a few objects" (seed: u64) {
+  compare(Scale { task_count: 60, handle_count: 3, longest_list: 2, tick_ms: 1 }, seed)
+}
+
+test "it agrees with the model on long lists, and timeouts of weeks" (seed: u64) {
+  compare(Scale { task_count: 12, handle_count: 24, longest_list: 24, tick_ms: 400_000_001 }, seed)
+}
+
+fn compare(scale: Scale, seed: u64, is_tracing: Bool = false) {
+  var pair = Pair { scale, rng: random.new(seed) }
   pair.sim.layer.set_tracing(is_tracing)
-  for task in 0..5 {
-    pair.tasks.push(pair.sim.layer.start_task())
-    pair.create(task)
-  }
+  for _ in 0..scale.task_count { pair.tasks.push(pair.sim.layer.start_task()) }
+  for number in 0..scale.handle_count { pair.create(number % scale.task_count) }
 
   for _ in 0..300 {
     if pair.rng.below(3) == 0 { pair.run_woken_tasks() }
     calls_before = pair.sim.host.call_count - pair.model.host_calls
-    pair.step(pair.rng.below(5))
+    pair.step(pair.rng.below(scale.task_count))
     expect pair.sim.host.call_count - pair.model.host_calls == calls_before
   }
 }
@@ -49,7 +66,7 @@ fn Pair.run_woken_tasks(edit self) {
 fn Pair.step(edit self, task: Int) {
   match @rng.below(20) {
     0 => {
-      time = @rng.below(10)
+      time = @rng.below(10) * @scale.tick_ms
       @sim.host.advance(time * 1ms)
       @model.now += time
     }
@@ -104,9 +121,9 @@ fn Pair.duplicate(edit self, task: Int, number: Int) {
 
 fn Pair.wait(edit self, task: Int) {
   wants_all = @rng.below(2) == 0
-  numbers = List.filled_by(1 + @rng.below(3), _ => @pick_handle())
+  numbers = @pick_list()
   handles = numbers.map(number => @handles[number])
-  timeout: Int? = if @rng.below(3) == 0 { none } else { 5 * @rng.below(3) }
+  timeout: Int? = if @rng.below(3) == 0 { none } else { 5 * @rng.below(3) * @scale.tick_ms }
   timeout_ms = timeout.map(time => u32(time)) else packets.infinite
   packet = if wants_all {
     packets.wait_all(handles, timeout_ms)
@@ -118,8 +135,21 @@ fn Pair.wait(edit self, task: Int) {
     == caught(() => @model.wait(task, wants_all, numbers, timeout))
 }
 
-// Picks one of the latest few, so that tasks often compete.
-fn Pair.pick_handle(edit self) -> Int { @handles.size - 1 - @rng.below(5) }
+fn Pair.pick_handle(edit self) -> Int { @handles.size - 1 - @rng.below(@scale.handle_count) }
+
+// A long list would seldom be valid by chance, so half of them lose their repeats and dead handles.
+fn Pair.pick_list(edit self) -> List<Int> {
+  numbers = List.filled_by(1 + @rng.below(@scale.longest_list), _ => @pick_handle())
+  if @rng.below(2) == 0 { return numbers }
+  var objects = Set<Int>(), valid = List<Int>()
+  for number in numbers {
+    object = @model.find(number) catch _ { continue }
+    if not objects.has(object) { valid.push(number) }
+    objects.add(object)
+  }
+
+  valid
+}
 
 fn caught(call: fn() -> Outcome fails Status) -> Outcome {
   call() catch status { reply(status) }

@@ -103,7 +103,7 @@ pub fn Model.run(edit self) -> Map<Int, Reply> {
   replies
 }
 
-fn Model.find(self, handle: Int) -> Int fails Status { @handles[handle] else fail :bad_handle }
+pub fn Model.find(self, handle: Int) -> Int fails Status { @handles[handle] else fail :bad_handle }
 
 fn Model.settle(edit self) {
   for sleeper in replace(edit @sleepers, []) {
