@@ -45,7 +45,9 @@ fn expect_layout(packed: [u8], bytes: [u8], call: Call) {
   expect decode(bytes) == call
 }
 
-test "a wait is unpacked as it was packed" (handles: List<Handle>, timeout_ms: u16) {
+type Timeout = u32 where it != 0xffff_ffff
+
+test "a wait is unpacked as it was packed" (handles: List<Handle>, timeout_ms: Timeout) {
   :wait(timed) = decode(packets.wait_any(handles, timeout_ms)) else panic("not a wait")
   expect timed.mode == :any_one and timed.timeout == Int(timeout_ms) * 1ms
   expect List.filled_by(timed.count(), position => timed.handle(position)) == handles

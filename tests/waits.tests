@@ -69,6 +69,37 @@ test "a wait that's woken early sleeps for the rest of its time, and then takes 
   expect sim.wait_for_reply() is none
 }
 
+test "a timeout of any length lasts just that long, however often the task is woken early" {
+  var sim = Simulator {}
+  ann = sim.layer.start_task()
+  event = make(edit sim, ann, create_event(:automatic))
+  timeout_ms = u32(min(1 << each(0..=32), 0xffff_fffe))
+  expect sim.call(ann, each(wait_any([event], timeout_ms), wait_all([event], timeout_ms)))
+    == :blocked
+
+  timeout = Int(timeout_ms) * 1ms
+  for _ in 0..3 {
+    expect sim.host.time_to_next_deadline() == timeout - sim.host.now
+    sim.host.advance(timeout / 4)
+    sim.host.interrupt(ann)
+    expect replies(edit sim).is_empty()
+  }
+
+  expect sim.wait_for_reply() == (ann, Reply { status: :timed_out }) and sim.host.now == timeout
+}
+
+test "a wait with no timeout outlasts the longest one" {
+  var sim = Simulator {}
+  (ann, bo, _) = three_tasks(edit sim)
+  event = make(edit sim, ann, create_event(:automatic))
+  expect sim.call(bo, wait_any([event], 0xffff_ffff)) == :blocked
+  sim.host.advance(10_000h)
+  sim.host.interrupt(bo)
+  expect sim.wait_for_reply() is none
+  expect sim.call(ann, set_event(event)) == ok()
+  expect replies(edit sim) == [(bo, ok())]
+}
+
 test "an event that's set between a timeout and the task's resuming isn't lost" {
   var sim = Simulator {}
   (ann, bo, _) = three_tasks(edit sim)
