@@ -39,6 +39,8 @@ pub fn WaitCall.handle(self, position: Int) -> Handle {
 // Spare bytes and unknown flags are refused, since they may ask for something that we wouldn't do.
 pub fn decode(packet: [u8]) -> Call fails Status {
   claim never allocates
+  claim succeeds == is_well_formed(packet)
+  claim if succeeds { spells(packet, result) }
 
   [number, flags, ..] = packet else fail :bad_packet
   arguments = packet[2..]
@@ -90,4 +92,65 @@ fn decode_wait(flags: u8, arguments: [u8]) -> WaitCall fails Status {
     timeout: if timeout_ms == packets.infinite { none } else { Duration.from_ms(timeout_ms) },
     packed_handles: arguments[8..],
   }
+}
+
+// The claims on `decode` are written in these terms, which follow the table in README.md.
+
+spec fn is_well_formed(packet: [u8]) -> Bool {
+  [number, flags, ..] = packet else return false
+  match number {
+    0x01 => flags == 0 and packet.size == 2
+    0x02 | 0x03 | 0x11 | 0x12 | 0x21 => flags == 0 and packet.size == 10
+    0x10 => flags <= 3 and packet.size == 2
+    0x20 => flags <= 1 and packet.size == 2
+    0x30 => flags <= 1 and packet.size >= 10 and packet.size == 10 + 8 * field(packet, 6, 4)
+    0x40 => 1 <= flags <= 3 and packet.size == 6
+    0x41 | 0x42 => flags == 0 and packet.size == 18
+    else => false
+  }
+}
+
+spec fn spells(packet: [u8], call: Call) -> Bool {
+  [number, flags, ..] = packet else return false
+  match call {
+    :exit => number == 0x01
+    :close(handle) => number == 0x02 and has_handle(packet, 2, handle)
+    :duplicate(handle) => number == 0x03 and has_handle(packet, 2, handle)
+    :create_event(reset, is_set) =>
+      number == 0x10 and flags == Int(reset is :manual) + 2 * Int(is_set)
+    :set_event(handle) => number == 0x11 and has_handle(packet, 2, handle)
+    :reset_event(handle) => number == 0x12 and has_handle(packet, 2, handle)
+    :create_lock(is_held) => number == 0x20 and flags == Int(is_held)
+    :release_lock(handle) => number == 0x21 and has_handle(packet, 2, handle)
+    :wait(wait) => number == 0x30 and flags == Int(wait.mode is :all) and has_wait(packet, wait)
+    :open_stream(channel, access) =>
+      number == 0x40 and flags == access.flags and channel == field(packet, 2, 4)
+    :read_stream(handle, buffer) => number == 0x41 and has_transfer(packet, handle, buffer)
+    :write_stream(handle, buffer) => number == 0x42 and has_transfer(packet, handle, buffer)
+  }
+}
+
+spec fn has_wait(packet: [u8], wait: WaitCall) -> Bool {
+  timeout_ms = field(packet, 2, 4)
+  (wait.timeout is none) == (timeout_ms == 0xffff_ffff)
+    and (if wait.timeout is some(time) { time.micros() == 1000 * timeout_ms })
+    and wait.count() == field(packet, 6, 4)
+    and every position in 0..wait.count() {
+      has_handle(packet, 10 + 8 * position, wait.handle(position))
+    }
+}
+
+spec fn has_transfer(packet: [u8], handle: Handle, buffer: Buffer) -> Bool {
+  has_handle(packet, 2, handle)
+    and buffer.address == field(packet, 10, 4)
+    and buffer.size == field(packet, 14, 4)
+}
+
+spec fn has_handle(packet: [u8], at: Int, handle: Handle) -> Bool {
+  u64(handle) == field(packet, at, 8)
+}
+
+// No field is -1, which stands for one that's outside the packet.
+spec fn field(packet: [u8], at: Int, size: Int) -> Int {
+  if 0 <= at <= at + size <= packet.size { big_endian(packet[at..at + size]) } else { -1 }
 }
