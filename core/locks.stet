@@ -35,11 +35,12 @@ fn Kernel.abandon_locks(edit self, task: TaskSlot) {
 // Call this for each object that a task has just taken. It only acts on a lock's first hold.
 fn Kernel.add_to_held(edit self, task: TaskSlot, id: ObjectId) {
   if @states[id] is :held_lock(_, 1) {
-    @objects[id].held_at = @held_locks.push(edit @tasks.at(u32(task)).held_locks, id)
+    @objects[id].held_at =
+      @held_locks.push(edit @tasks.at(u32(task)).held_locks, id, proof_only(u32(task)))
   }
 }
 
 fn Kernel.remove_from_held(edit self, task: TaskSlot, id: ObjectId) {
   place = @objects[id].held_at.take() else panic("a held lock is in its owner's list")
-  @held_locks.remove(edit @tasks.at(u32(task)).held_locks, place)
+  @held_locks.remove(edit @tasks.at(u32(task)).held_locks, place, proof_only(u32(task)))
 }

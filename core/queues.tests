@@ -16,10 +16,11 @@ test "queues that share a pool behave like lists, and reuse its nodes" (steps: L
   var models = List.filled(3, List<(Int, Place)>())
   for number, step in steps {
     match step {
-      :push(which) => models[which].push((number, pool.push(edit queues[which], number)))
+      :push(which) =>
+        models[which].push((number, pool.push(edit queues[which], number, proof_only(u32(which)))))
       :remove(which, pick) => if not models[which].is_empty() {
         (_, place) = models[which].remove(Int(pick) % models[which].size)
-        pool.remove(edit queues[which], place)
+        pool.remove(edit queues[which], place, proof_only(u32(which)))
       }
     }
 

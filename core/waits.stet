@@ -117,14 +117,14 @@ fn Kernel.join_queues(edit self, task: TaskSlot) {
     // A wait for any may list an object twice, but `release_every_waiter` relies on each task
     // having just one place in a queue.
     if object.waiters.last is some(last) and @waiters.item(last) == task { continue }
-    wait.places.push((id, @waiters.push(edit object.waiters, task)))
+    wait.places.push((id, @waiters.push(edit object.waiters, task, proof_only(id))))
     object.references += 1
   }
 }
 
 fn Kernel.leave_queues(edit self, task: TaskSlot) {
   while @task(task).wait.places.pop() is some((id, place)) {
-    @waiters.remove(edit @objects[id].waiters, place)
+    @waiters.remove(edit @objects[id].waiters, place, proof_only(id))
     @drop_reference(id)
   }
 }
