@@ -9,7 +9,11 @@ type Slot<T: Owned> { generation: u32 = 1, value: T? = none }
 // Generations start at 1, so no key is a small number.
 pub type Slots<T: Owned> { slots: List<Slot<T>>, vacant: List<u32> }
 
-pub fn Slots.new() -> Slots<T> { Slots { slots: [], vacant: [] } }
+pub fn Slots.new() -> Slots<T> {
+  claim result.is_valid()
+
+  Slots { slots: [], vacant: [] }
+}
 
 pub fn index_of(key: u64) -> u32 { u32.wrap(key) }
 
@@ -19,6 +23,13 @@ pub fn short_name(key: u64) -> Text {
 }
 
 pub fn Slots.insert(edit self, take value: T) -> u64 {
+  spec before = old self
+
+  // A value is never overwritten.
+  claim if before.is_valid() { @is_valid() and before.value_at(index_of(result)) is none }
+  claim identical(@value_at(index_of(result)), some(old value))
+  claim @differs_only_at(before, index_of(result))
+
   index = @vacant.pop() else {
     @slots.push(Slot {})
     u32(@slots.size - 1)
@@ -34,6 +45,13 @@ pub fn Slots.get(self, key: u64) -> edit T? {
 }
 
 pub fn Slots.remove(edit self, key: u64) -> T? {
+  spec before = old self
+
+  claim if before.is_valid() { @is_valid() }
+  claim identical(result, before.get(key))
+  claim if result is none { identical(self, before) } else { @value_at(index_of(key)) is none }
+  claim @differs_only_at(before, index_of(key))
+
   edit slot = try @slots.get(index_of(key))
   if slot.generation != key >> 32 { return none }
   value = try slot.value.take()
@@ -45,4 +63,28 @@ pub fn Slots.remove(edit self, key: u64) -> T? {
 // Returns the value in a slot that the caller knows to be in use.
 pub fn Slots.at(self, index: u32) -> edit T { @slots[index].value else panic("the slot is vacant") }
 
-pub fn Slots.key_at(self, index: u32) -> u64 { (u64(@slots[index].generation) << 32) | u64(index) }
+pub fn Slots.key_at(self, index: u32) -> u64 {
+  claim index_of(result) == index and result >> 32 == @slots[index].generation
+
+  (u64(@slots[index].generation) << 32) | u64(index)
+}
+
+// The claims above are written in these terms.
+
+pub spec fn Slots.value_at(self, index: u32) -> T? {
+  if index < @slots.size { @slots[index].value } else { none }
+}
+
+pub spec fn Slots.differs_only_at(self, before: Slots<T>, index: u32) -> Bool {
+  every other: u32 {
+    other == index or identical(@value_at(other), before.value_at(other))
+  }
+}
+
+// The vacant list has only empty slots, and none of them twice.
+pub spec fn Slots.is_valid(self) -> Bool {
+  (every index in @vacant { index < @slots.size and @slots[index].value is none })
+    and every later in 0..@vacant.size {
+      every earlier in 0..later { @vacant[earlier] != @vacant[later] }
+    }
+}
