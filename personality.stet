@@ -13,6 +13,7 @@ import ./tracing { Cause, Translation }
 
 // One guest process, whose tasks share its handles.
 pub type Layer { kernel: Kernel, is_tracing: Bool = false, translations: List<Translation> = [] }
+  claim @kernel.is_sound()
 
 // A mistake by the program that runs the tasks. The guest's own mistakes get a Status instead.
 pub type Misuse = no_such_task | task_is_blocked | task_is_running

@@ -12,6 +12,9 @@ type Object {
 
 // The caller has to give the new object a handle.
 fn Kernel.create(edit self, state: State) -> ObjectId {
+  proved require @is_well_formed()
+  claim @is_well_formed() and @keeps_tasks(old self)
+
   if @vacant_objects.pop() is some(id) {
     @states[id] = state
     return id
@@ -23,6 +26,9 @@ fn Kernel.create(edit self, state: State) -> ObjectId {
 }
 
 fn Kernel.open_handle(edit self, id: ObjectId) -> Handle {
+  proved require @is_well_formed()
+  claim @is_well_formed() and @keeps_tasks(old self)
+
   @objects[id].references += 1
   Handle(@handles.insert(id))
 }
@@ -32,11 +38,17 @@ fn Kernel.resolve(self, handle: Handle) -> ObjectId fails Status {
 }
 
 fn Kernel.close(edit self, handle: Handle) fails Status {
+  proved require @is_well_formed()
+  claim @is_well_formed() and @keeps_tasks(old self)
+
   id = @handles.remove(u64(handle)) else fail :bad_handle
   @drop_reference(id)
 }
 
 fn Kernel.drop_reference(edit self, id: ObjectId) {
+  proved require @is_well_formed()
+  claim @is_well_formed() and @keeps_tasks(old self)
+
   @objects[id].references -= 1
   if @objects[id].references > 0 { return }
   if @states[id] is :held_lock(owner, _) { @remove_from_held(owner, id) }

@@ -1,7 +1,7 @@
 // The guest's kernel, rebuilt on the host's. Events, locks and their queues all live here, so the
 // host is only needed to stop and start tasks.
 
-part handles, locks, streams, waits
+part handles, invariants, locks, streams, waits
 
 import ../guest { Handle, Outcome, Reply, Status }
 import ../host { Channel, Host, TaskId, Until }
@@ -36,12 +36,24 @@ type Activity =
   | released(Reply)  // It has been given its objects, but the host hasn't resumed it yet.
   | transferring(Transfer)
 
-pub fn Kernel.new() -> Kernel { Kernel {} }
+pub fn Kernel.new() -> Kernel {
+  claim result.is_sound()
 
-pub fn Kernel.start_task(edit self) -> TaskId { TaskId(@tasks.insert(Task {})) }
+  Kernel {}
+}
+
+pub fn Kernel.start_task(edit self) -> TaskId {
+  proved require @is_sound()
+  claim @is_sound()
+
+  TaskId(@tasks.insert(Task {}))
+}
 
 pub fn Kernel.end_task(edit self, task: TaskSlot) {
-  match @task(task).activity {
+  proved require @is_sound()
+  claim @is_sound()
+
+  match replace(edit @task(task).activity, :running) {
     :running | :released(_) => {}
     :waiting => {
       Host.wake(@id_of(task))
@@ -70,11 +82,17 @@ fn Kernel.task(self, task: TaskSlot) -> edit Task { @tasks.at(u32(task)) }
 
 // Carries out a call for a task that's running.
 pub fn Kernel.call(edit self, task: TaskSlot, packet: [u8], edit memory: [u8]) -> Outcome {
+  proved require @is_sound() and @is_running(task)
+  claim @is_sound()
+
   @execute(task, calls.decode(packet), edit memory) catch status { :done(Reply { status }) }
 }
 
 fn Kernel.execute(edit self, task: TaskSlot, call: Call, edit memory: [u8]) -> Outcome
     fails Status {
+  proved require @is_sound() and @is_running(task)
+  claim @is_sound()
+
   claim if call is :duplicate(_) | :create_event(_, _) | :reset_event(_) | :create_lock(_) {
     avoids_host()
   }
@@ -110,6 +128,9 @@ fn Kernel.execute(edit self, task: TaskSlot, call: Call, edit memory: [u8]) -> O
 
 // Goes on with a blocked task's call, now that the host has ended its sleep.
 pub fn Kernel.resume(edit self, task: TaskSlot, slept: Duration, edit memory: [u8]) -> Outcome {
+  proved require @is_sound()
+  claim @is_sound()
+
   match replace(edit @task(task).activity, :running) {
     :running => panic("only a blocked task is resumed")
     :waiting => @resume_wait(task, slept) catch status { :done(Reply { status }) }
@@ -120,6 +141,11 @@ pub fn Kernel.resume(edit self, task: TaskSlot, slept: Duration, edit memory: [u
 
 // If the host won't let the task sleep, it's left running.
 fn Kernel.block(edit self, task: TaskSlot, activity: Activity, until: Until) fails Status {
+  proved require @is_well_formed()
+  claim @is_well_formed() and @keeps_other_tasks(old self, task)
+  claim @keeps_wait(old self, task) and identical(@places_of(task), (old self).places_of(task))
+  claim @activity_of(task) == if succeeds { some(activity) } else { (old self).activity_of(task) }
+
   Host.sleep(@id_of(task), until) catch errno { fail errno.status() }
   @task(task).activity = activity
 }

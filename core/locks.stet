@@ -3,6 +3,9 @@
 part of kernel
 
 fn Kernel.create_lock(edit self, task: TaskSlot, is_held: Bool) -> ObjectId {
+  proved require @is_well_formed()
+  claim @is_well_formed() and @keeps_tasks(old self)
+
   if not is_held { return @create(:free_lock) }
   id = @create(:held_lock(task, 1))
   @add_to_held(task, id)
@@ -11,6 +14,9 @@ fn Kernel.create_lock(edit self, task: TaskSlot, is_held: Bool) -> ObjectId {
 
 // Returns how many holds the task still has.
 fn Kernel.release_lock(edit self, task: TaskSlot, id: ObjectId) -> Int fails Status {
+  proved require @is_sound()
+  claim @is_sound() and @only_releases(old self)
+
   claim if (old @objects).get(id) is some(object) and object.waiters.is_empty() { avoids_host() }
 
   holds = @states[id].release(task)
@@ -24,7 +30,12 @@ fn Kernel.release_lock(edit self, task: TaskSlot, id: ObjectId) -> Int fails Sta
 
 // Each lock is offered to its waiters before the next is given up, as if the task released them.
 fn Kernel.abandon_locks(edit self, task: TaskSlot) {
+  proved require @is_sound()
+  claim @is_sound() and @only_releases(old self)
+
   while @task(task).held_locks.first is some(place) {
+    invariant @is_sound() and @only_releases(old self)
+
     id = @held_locks.item(place)
     @remove_from_held(task, id)
     @states[id] = :abandoned_lock
@@ -34,6 +45,9 @@ fn Kernel.abandon_locks(edit self, task: TaskSlot) {
 
 // Call this for each object that a task has just taken. It only acts on a lock's first hold.
 fn Kernel.add_to_held(edit self, task: TaskSlot, id: ObjectId) {
+  proved require @is_well_formed()
+  claim @is_well_formed() and @keeps_tasks(old self)
+
   if @states[id] is :held_lock(_, 1) {
     @objects[id].held_at =
       @held_locks.push(edit @tasks.at(u32(task)).held_locks, id, proof_only(u32(task)))
@@ -41,6 +55,9 @@ fn Kernel.add_to_held(edit self, task: TaskSlot, id: ObjectId) {
 }
 
 fn Kernel.remove_from_held(edit self, task: TaskSlot, id: ObjectId) {
+  proved require @is_well_formed()
+  claim @is_well_formed() and @keeps_tasks(old self)
+
   place = @objects[id].held_at.take() else panic("a held lock is in its owner's list")
   @held_locks.remove(edit @tasks.at(u32(task)).held_locks, place, proof_only(u32(task)))
 }

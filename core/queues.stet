@@ -8,7 +8,7 @@ pub type Queue { pub readonly first: Place?, pub readonly last: Place? }
 
 // What proofs know about an item. `queue` is a number that the caller gives each queue of a pool.
 // In one queue, an item with a lower rank is nearer the front.
-pub spec data Entry<T: Plain> { item: T, queue: Int, rank: Int }
+pub spec data Entry<T: Plain> { item: T, queue: u32, rank: Int }
 
 // A vacant node has no entry.
 type Node<T: Plain> { item: T, previous: Place?, next: Place?, entry: ProofOnly<Entry<T>?> }
@@ -156,6 +156,8 @@ pub spec fn Pool.has_ends(self, queue: Queue, number: Int) -> Bool {
 }
 
 pub spec fn Pool.is_valid(self) -> Bool {
+  opaque
+
   @has_spare_nodes_linked() and @has_neighbors_linked() and @has_links_in_order()
 }
 

@@ -23,6 +23,9 @@ fn Kernel.plan(self, direction: Direction, handle: Handle, buffer: Buffer) -> Tr
 
 // Takes a transfer as far as it can go, and blocks the task if it isn't finished.
 fn Kernel.transfer(edit self, task: TaskSlot, planned: Transfer, edit memory: [u8]) -> Outcome {
+  proved require @is_sound() and @is_running(task)
+  claim @is_sound() and @keeps_other_tasks(old self, task)
+
   var transfer = planned
   status = transfer.advance(edit memory) else {
     @block_on_stream(task, transfer) catch refusal { return :done(transfer.reply(refusal)) }
@@ -34,6 +37,9 @@ fn Kernel.transfer(edit self, task: TaskSlot, planned: Transfer, edit memory: [u
 
 // The task's reference keeps the channel open, even if its last handle is closed meanwhile.
 fn Kernel.block_on_stream(edit self, task: TaskSlot, transfer: Transfer) fails Status {
+  proved require @is_sound() and @is_running(task)
+  claim @is_sound() and @keeps_other_tasks(old self, task)
+
   until: Until = match transfer.direction {
     :reading => :readable(transfer.channel)
     :writing => :writable(transfer.channel)
@@ -49,6 +55,9 @@ fn Kernel.resume_transfer(
   transfer: Transfer,
   edit memory: [u8],
 ) -> Outcome {
+  proved require @is_sound() and @is_running(task)
+  claim @is_sound() and @keeps_other_tasks(old self, task)
+
   outcome = @transfer(task, transfer, edit memory)
   @drop_reference(transfer.stream)
   outcome

@@ -15,6 +15,9 @@ type Wait {
 }
 
 fn Kernel.wait(edit self, task: TaskSlot, call: WaitCall) -> Outcome fails Status {
+  proved require @is_sound() and @is_running(task)
+  claim @is_sound()
+
   spec before = old self
   spec has_taken = succeeds and result is :done(reply) and reply.status is not :timed_out
 
@@ -31,6 +34,11 @@ fn Kernel.wait(edit self, task: TaskSlot, call: WaitCall) -> Outcome fails Statu
   claim if before.can_meet(call, task) or call.timeout == 0s { avoids_host() }
 
   @prepare_wait(task, call)
+  prove every position in 0..call.count() {
+    before.is_ready(call.handle(position), task) == @can_take(@wanted_by(task)[position], task)
+  }
+
+  prove before.can_meet(call, task) == @can_go_on(task)
   if @try_to_take(task) is some(reply) { return :done(reply) }
   if call.timeout == 0s { return :done(Reply { status: :timed_out }) }
   @join_queues(task)
@@ -39,6 +47,10 @@ fn Kernel.wait(edit self, task: TaskSlot, call: WaitCall) -> Outcome fails Statu
 
 // The host may end a sleep early, so only the time that was slept says whether a wait is over.
 fn Kernel.resume_wait(edit self, task: TaskSlot, slept: Duration) -> Outcome fails Status {
+  proved require @is_sound_apart_from(task)
+  proved require @is_running(task) and @is_queued(task)
+  claim @is_sound() and @keeps_other_tasks(old self, task)
+
   time_left = @task(task).wait.time_left.map(time => time - slept)
   if time_left is some(time) and time <= 0s {
     @leave_queues(task)
@@ -49,6 +61,10 @@ fn Kernel.resume_wait(edit self, task: TaskSlot, slept: Duration) -> Outcome fai
 }
 
 fn Kernel.sleep_in_queues(edit self, task: TaskSlot, time_left: Duration?) -> Outcome fails Status {
+  proved require @is_sound_apart_from(task)
+  proved require @is_running(task) and @is_queued(task)
+  claim @is_sound() and @keeps_other_tasks(old self, task)
+
   @task(task).wait.time_left = time_left
   until: Until = if time_left is some(time) { :elapsed(time) } else { :woken }
   @block(task, :waiting, until) catch status {
@@ -61,13 +77,12 @@ fn Kernel.sleep_in_queues(edit self, task: TaskSlot, time_left: Duration?) -> Ou
 
 // Checks the whole list before anything is taken, and stores it as the task's wait.
 fn Kernel.prepare_wait(edit self, task: TaskSlot, call: WaitCall) fails Status {
-  claim if succeeds {
-    @task(task).wait.mode == call.mode
-      and @task(task).wait.wanted.size == call.count()
-      and every position, id in @task(task).wait.wanted {
-        @handles.get(u64(call.handle(position))) == id
-      }
-  }
+  proved require @is_well_formed()
+  claim @is_well_formed() and @keeps_other_tasks(old self, task)
+  claim @activity_of(task) == (old self).activity_of(task)
+  claim identical(@places_of(task), (old self).places_of(task))
+
+  claim if succeeds { @has_stored(call, task) }
 
   if call.count() == 0 { fail :bad_argument }
   @waits_begun += 1
@@ -93,6 +108,19 @@ fn Kernel.prepare_wait(edit self, task: TaskSlot, call: WaitCall) fails Status {
 
 // Gives a task what it's waiting for, or returns none if that isn't ready.
 fn Kernel.try_to_take(edit self, task: TaskSlot) -> Reply? {
+  proved require @is_well_formed()
+  claim @is_well_formed() and @keeps_tasks(old self)
+  claim (result is not none) == (old self).can_go_on(task)
+  claim if result is some(reply) {
+    reply.status is :ok | :abandoned
+  } else {
+    @states == old @states
+  }
+
+  claim if result is some(reply) and @mode_of(task) == :any_one {
+    (old self).is_first_ready(Int(reply.value), task)
+  }
+
   edit wait = @tasks.at(u32(task)).wait
   match wait.mode {
     :any_one => {
@@ -103,27 +131,67 @@ fn Kernel.try_to_take(edit self, task: TaskSlot) -> Reply? {
     :all => {
       reply = try states.take_all(edit @states, wait.wanted, task, edit wait.blocker)
       count = wait.wanted.size
-      for position in 0..count { @add_to_held(task, @task(task).wait.wanted[position]) }
+      for position in 0..count {
+        invariant @is_well_formed() and @keeps_tasks(old self)
+
+        @add_to_held(task, @task(task).wait.wanted[position])
+      }
+
       reply
     }
   }
 }
 
 fn Kernel.join_queues(edit self, task: TaskSlot) {
+  proved require @is_well_formed() and @places_of(task).size == 0
+  claim @is_well_formed() and @is_queued(task)
+  claim @keeps_other_tasks(old self, task) and @keeps_wait(old self, task)
+  claim @activity_of(task) == (old self).activity_of(task)
+
   edit wait = @tasks.at(u32(task)).wait
-  for id in wait.wanted {
+  for position, id in wait.wanted {
+    invariant @has_linked_queues()
+    invariant every spot in wait.places {
+      spot.0 < @objects.size and @objects[spot.0].waiters.last == spot.1
+    }
+
+    invariant every at in 0..position {
+      any spot in wait.places { spot.0 == wait.wanted[at] }
+    }
+
     edit object = @objects[id]
 
     // A wait for any may list an object twice, but `release_every_waiter` relies on each task
     // having just one place in a queue.
-    if object.waiters.last is some(last) and @waiters.item(last) == task { continue }
-    wait.places.push((id, @waiters.push(edit object.waiters, task, proof_only(id))))
+    if object.waiters.last is some(last) and @waiters.item(last) == task {
+      prove wait.places.has((id, last))
+      continue
+    }
+
+    spec before = self
+    prove every spot in wait.places { spot.0 != id }
+    place = @waiters.push(edit object.waiters, task, proof_only(id))
+    wait.places.push((id, place))
     object.references += 1
+    prove @keeps_other_tasks(before, task)
+    prove @places_of(task) == before.places_of(task) + [(id, place)]
+    prove wait.places[wait.places.size - 1].0 == id
   }
 }
 
 fn Kernel.leave_queues(edit self, task: TaskSlot) {
+  proved require @is_well_formed()
+  claim @is_well_formed() and @places_of(task).size == 0
+  claim @keeps_other_tasks(old self, task) and @keeps_wait(old self, task)
+  claim @activity_of(task) == (old self).activity_of(task)
+  claim @keeps_others_in_line(old self, task)
+
   while @task(task).wait.places.pop() is some((id, place)) {
+    invariant @is_well_formed()
+    invariant @keeps_other_tasks(old self, task) and @keeps_wait(old self, task)
+    invariant @activity_of(task) == (old self).activity_of(task)
+    invariant @keeps_others_in_line(old self, task)
+
     @waiters.remove(edit @objects[id].waiters, place, proof_only(id))
     @drop_reference(id)
   }
@@ -131,6 +199,9 @@ fn Kernel.leave_queues(edit self, task: TaskSlot) {
 
 // Returns whether the event was set already. If it was, its waiters are held up by something else.
 fn Kernel.set_event(edit self, id: ObjectId) -> Bool fails Status {
+  proved require @is_sound()
+  claim @is_sound() and @only_releases(old self)
+
   claim if (old @states).get(id) is some(:event(:automatic, _)) { Host.wake.calls.size <= 1 }
   claim if (old @objects).get(id) is some(object) and object.waiters.is_empty() { avoids_host() }
 
@@ -146,22 +217,40 @@ fn Kernel.set_event(edit self, id: ObjectId) -> Bool fails Status {
 
 // Releases the task that has waited longest, of those whose waits can now be met.
 fn Kernel.release_first_waiter(edit self, id: ObjectId) {
+  proved require @is_sound()
+  claim @is_sound() and @only_releases(old self)
+
   var cursor = @objects[id].waiters.first
   while cursor is some(place) {
+    invariant @is_sound() and @only_releases(old self)
+    invariant if cursor is some(next) { @waiters.is_in(next, id) }
+
     if @try_to_release(@waiters.item(place)) { return }
     cursor = @waiters.next(place)
   }
 }
 
 fn Kernel.release_every_waiter(edit self, id: ObjectId) {
+  proved require @is_sound()
+  claim @is_sound() and @only_releases(old self)
+
   var cursor = @objects[id].waiters.first
   while cursor is some(place) {
+    invariant @is_sound() and @only_releases(old self)
+    invariant if cursor is some(next) { @waiters.is_in(next, id) }
+
     cursor = @waiters.next(place)  // A task that's released gives up its place.
+    prove if cursor is some(next) { @waiters.item(next) != @waiters.item(place) }
     _ = @try_to_release(@waiters.item(place))
   }
 }
 
 fn Kernel.try_to_release(edit self, task: TaskSlot) -> Bool {
+  proved require @is_sound() and @is_waiting(task)
+  claim @is_sound() and @only_releases(old self)
+  claim if result { @keeps_other_tasks(old self, task) } else { @keeps_tasks(old self) }
+  claim @keeps_others_in_line(old self, task)
+
   // A task that stays asleep consumes nothing, and one that's released is woken.
   claim result or @states == old @states
   claim Host.wake.calls.size == Int(result)
@@ -174,7 +263,7 @@ fn Kernel.try_to_release(edit self, task: TaskSlot) -> Bool {
 }
 
 spec fn Kernel.is_ready(self, handle: Handle, task: TaskSlot) -> Bool {
-  @handles.get(u64(handle)) is some(id) and id < @states.size and @states[id].is_ready(task)
+  @handles.get(u64(handle)) is some(id) and @can_take(id, task)
 }
 
 spec fn Kernel.can_meet(self, call: WaitCall, task: TaskSlot) -> Bool {
@@ -182,4 +271,31 @@ spec fn Kernel.can_meet(self, call: WaitCall, task: TaskSlot) -> Bool {
     :any_one => any position in 0..call.count() { @is_ready(call.handle(position), task) }
     :all => every position in 0..call.count() { @is_ready(call.handle(position), task) }
   }
+}
+
+// Whether a task's stored wait is the one in the call, with each handle resolved.
+spec fn Kernel.has_stored(self, call: WaitCall, task: TaskSlot) -> Bool {
+  @mode_of(task) == call.mode
+    and @wanted_by(task).size == call.count()
+    and every position, id in @wanted_by(task) { @handles.get(u64(call.handle(position))) == id }
+}
+
+// Whether a task could have what its stored wait asks for.
+spec fn Kernel.can_go_on(self, task: TaskSlot) -> Bool {
+  if @mode_of(task) == :all {
+    every id in @wanted_by(task) { @can_take(id, task) }
+  } else {
+    any id in @wanted_by(task) { @can_take(id, task) }
+  }
+}
+
+spec fn Kernel.can_take(self, id: ObjectId, task: TaskSlot) -> Bool {
+  id < @states.size and @states[id].is_ready(task)
+}
+
+spec fn Kernel.is_first_ready(self, position: Int, task: TaskSlot) -> Bool {
+  wanted = @wanted_by(task)
+  0 <= position < wanted.size
+    and @can_take(wanted[position], task)
+    and every earlier in 0..position { not @can_take(wanted[earlier], task) }
 }

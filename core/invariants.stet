@@ -1,0 +1,116 @@
+// What's true of the kernel between calls, and the terms that its claims are written in. None of
+// this is compiled.
+
+part of kernel
+
+// Layer claims this of its kernel, so every call has to keep it.
+pub spec fn Kernel.is_sound(self) -> Bool {
+  @is_well_formed() and every task: TaskSlot { @is_in_right_queues(task) }
+}
+
+// The same, while one task is in the middle of going to sleep or waking.
+spec fn Kernel.is_sound_apart_from(self, task: TaskSlot) -> Bool {
+  @is_well_formed() and every other: TaskSlot { other == task or @is_in_right_queues(other) }
+}
+
+// This part also holds between the steps of a call.
+spec fn Kernel.is_well_formed(self) -> Bool { @tasks.is_valid() and @has_linked_queues() }
+
+// The queues and the tasks agree on who stands where, and no task is in one queue twice.
+spec fn Kernel.has_linked_queues(self) -> Bool {
+  @waiters.is_valid()
+    and (every id, object in @objects { @waiters.has_ends(object.waiters, id) })
+    and (every place: Place {
+      if @waiters.entry(place) is some(entry) {
+        entry.queue < @objects.size and @places_of(entry.item).has((entry.queue, place))
+      }
+    })
+    and every task: TaskSlot {
+      places = @places_of(task)
+      every at, spot in places {
+        @stands_at(task, spot.0, spot.1) and every earlier in 0..at { places[earlier].0 != spot.0 }
+      }
+    }
+}
+
+// A waiting task is in the queue of each object that it wants, and no other task is in any.
+spec fn Kernel.is_in_right_queues(self, task: TaskSlot) -> Bool {
+  if @is_waiting(task) { @is_queued(task) } else { @places_of(task).size == 0 }
+}
+
+spec fn Kernel.is_queued(self, task: TaskSlot) -> Bool {
+  every id in @wanted_by(task) {
+    any spot in @places_of(task) { spot.0 == id }
+  }
+}
+
+spec fn Kernel.stands_at(self, task: TaskSlot, id: ObjectId, place: Place) -> Bool {
+  @waiters.entry(place) is some(entry) and entry.item == task and entry.queue == id
+}
+
+// Each of these gives a part of a task, or nothing if the slot is vacant.
+
+pub spec fn Kernel.is_running(self, task: TaskSlot) -> Bool { @activity_of(task) is some(:running) }
+
+spec fn Kernel.is_waiting(self, task: TaskSlot) -> Bool { @activity_of(task) is some(:waiting) }
+
+spec fn Kernel.activity_of(self, task: TaskSlot) -> Activity? {
+  @tasks.value_at(u32(task))?.activity
+}
+
+spec fn Kernel.mode_of(self, task: TaskSlot) -> Mode? { @tasks.value_at(u32(task))?.wait.mode }
+
+spec fn Kernel.wanted_by(self, task: TaskSlot) -> [ObjectId] {
+  if @tasks.value_at(u32(task)) is some(found) { found.wait.wanted } else { [] }
+}
+
+spec fn Kernel.time_left_for(self, task: TaskSlot) -> Duration? {
+  if @tasks.value_at(u32(task)) is some(found) { found.wait.time_left } else { none }
+}
+
+spec fn Kernel.places_of(self, task: TaskSlot) -> [(ObjectId, Place)] {
+  if @tasks.value_at(u32(task)) is some(found) { found.wait.places } else { [] }
+}
+
+// These say what a step has left alone.
+
+spec fn Kernel.keeps_tasks(self, before: Kernel) -> Bool {
+  every task: TaskSlot { @keeps_task(before, task) }
+}
+
+spec fn Kernel.keeps_other_tasks(self, before: Kernel, task: TaskSlot) -> Bool {
+  every other: TaskSlot { other == task or @keeps_task(before, other) }
+}
+
+// All that has happened to any task is that it may have been released from its wait.
+spec fn Kernel.only_releases(self, before: Kernel) -> Bool {
+  every task: TaskSlot { @keeps_or_releases(before, task) }
+}
+
+spec fn Kernel.keeps_or_releases(self, before: Kernel, task: TaskSlot) -> Bool {
+  @keeps_wait(before, task)
+    and (@activity_of(task) == before.activity_of(task)
+      or (before.is_waiting(task) and @activity_of(task) is some(:released(_))))
+}
+
+spec fn Kernel.keeps_task(self, before: Kernel, task: TaskSlot) -> Bool {
+  @activity_of(task) == before.activity_of(task)
+    and identical(@places_of(task), before.places_of(task))
+    and @keeps_wait(before, task)
+}
+
+spec fn Kernel.keeps_wait(self, before: Kernel, task: TaskSlot) -> Bool {
+  @mode_of(task) == before.mode_of(task)
+    and identical(@wanted_by(task), before.wanted_by(task))
+    and @time_left_for(task) == before.time_left_for(task)
+}
+
+// The queues are as they were, except that one task may have left some.
+spec fn Kernel.keeps_others_in_line(self, before: Kernel, task: TaskSlot) -> Bool {
+  every place: Place {
+    identical(@waiters.entry(place), before.waiters.entry(place))
+      or (@waiters.entry(place) is none
+        and before.waiters.entry(place) is some(entry)
+        and entry.item == task)
+  }
+}
