@@ -14,6 +14,10 @@ type Object {
 fn Kernel.create(edit self, state: State) -> ObjectId {
   proved require @is_well_formed()
   claim @is_well_formed() and @keeps_tasks(old self)
+  claim not @vacant_objects.has(result)
+
+  // The object that it replaces has no handle, no waiter and no transfer.
+  claim (old self).references_to(result) == 0
 
   if @vacant_objects.pop() is some(id) {
     @states[id] = state
@@ -26,7 +30,7 @@ fn Kernel.create(edit self, state: State) -> ObjectId {
 }
 
 fn Kernel.open_handle(edit self, id: ObjectId) -> Handle {
-  proved require @is_well_formed()
+  proved require @is_well_formed() and not @vacant_objects.has(id)
   claim @is_well_formed() and @keeps_tasks(old self)
 
   @objects[id].references += 1
@@ -34,6 +38,8 @@ fn Kernel.open_handle(edit self, id: ObjectId) -> Handle {
 }
 
 fn Kernel.resolve(self, handle: Handle) -> ObjectId fails Status {
+  claim if succeeds and @is_well_formed() { @references_to(result) > 0 }
+
   @handles.get(u64(handle)) else fail :bad_handle
 }
 
@@ -46,7 +52,7 @@ fn Kernel.close(edit self, handle: Handle) fails Status {
 }
 
 fn Kernel.drop_reference(edit self, id: ObjectId) {
-  proved require @is_well_formed()
+  proved require @is_well_formed() and @spare_references(id) > 0
   claim @is_well_formed() and @keeps_tasks(old self)
 
   @objects[id].references -= 1

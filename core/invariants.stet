@@ -14,7 +14,9 @@ spec fn Kernel.is_sound_apart_from(self, task: TaskSlot) -> Bool {
 }
 
 // This part also holds between the steps of a call.
-spec fn Kernel.is_well_formed(self) -> Bool { @tasks.is_valid() and @has_linked_queues() }
+spec fn Kernel.is_well_formed(self) -> Bool {
+  @tasks.is_valid() and @handles.is_valid() and @has_linked_queues() and @has_counted_references()
+}
 
 // The queues and the tasks agree on who stands where, and no task is in one queue twice.
 spec fn Kernel.has_linked_queues(self) -> Bool {
@@ -31,6 +33,31 @@ spec fn Kernel.has_linked_queues(self) -> Bool {
         @stands_at(task, spot.0, spot.1) and every earlier in 0..at { places[earlier].0 != spot.0 }
       }
     }
+}
+
+// Nothing uses an object without holding a reference, and a vacant object has no references.
+spec fn Kernel.has_counted_references(self) -> Bool {
+  @states.size == @objects.size
+    and (every id: ObjectId { @spare_references(id) >= 0 })
+    and every at, id in @vacant_objects {
+      id < @objects.size
+        and @objects[id].references == 0
+        and every earlier in 0..at { @vacant_objects[earlier] != id }
+    }
+}
+
+spec fn Kernel.spare_references(self, id: ObjectId) -> Int {
+  @references_to(id) - @handles_to(id) - @waiters.size_of(id) - @transfers_on(id)
+}
+
+spec fn Kernel.references_to(self, id: ObjectId) -> Int {
+  if id < @objects.size { @objects[id].references } else { 0 }
+}
+
+spec fn Kernel.handles_to(self, id: ObjectId) -> Int { @handles.count(named => named == id) }
+
+spec fn Kernel.transfers_on(self, id: ObjectId) -> Int {
+  @tasks.count(task => task.activity is :transferring(transfer) and transfer.stream == id)
 }
 
 // A waiting task is in the queue of each object that it wants, and no other task is in any.
@@ -103,6 +130,12 @@ spec fn Kernel.keeps_wait(self, before: Kernel, task: TaskSlot) -> Bool {
   @mode_of(task) == before.mode_of(task)
     and identical(@wanted_by(task), before.wanted_by(task))
     and @time_left_for(task) == before.time_left_for(task)
+}
+
+spec fn Kernel.keeps_references(self, before: Kernel) -> Bool {
+  every id: ObjectId {
+    @references_to(id) == before.references_to(id) and @transfers_on(id) == before.transfers_on(id)
+  }
 }
 
 // The queues are as they were, except that one task may have left some.

@@ -141,8 +141,15 @@ pub fn Kernel.resume(edit self, task: TaskSlot, slept: Duration, edit memory: [u
 
 // If the host won't let the task sleep, it's left running.
 fn Kernel.block(edit self, task: TaskSlot, activity: Activity, until: Until) fails Status {
-  proved require @is_well_formed()
-  claim @is_well_formed() and @keeps_other_tasks(old self, task)
+  proved require @is_well_formed() and @is_running(task)
+  claim @tasks.is_valid() and @has_linked_queues()
+  claim every id: ObjectId {
+    @transfers_on(id)
+      == (old self).transfers_on(id)
+        + Int(succeeds and activity is :transferring(transfer) and transfer.stream == id)
+  }
+
+  claim @keeps_other_tasks(old self, task)
   claim @keeps_wait(old self, task) and identical(@places_of(task), (old self).places_of(task))
   claim @activity_of(task) == if succeeds { some(activity) } else { (old self).activity_of(task) }
 

@@ -5,6 +5,7 @@ part of kernel
 fn Kernel.create_lock(edit self, task: TaskSlot, is_held: Bool) -> ObjectId {
   proved require @is_well_formed()
   claim @is_well_formed() and @keeps_tasks(old self)
+  claim not @vacant_objects.has(result)
 
   if not is_held { return @create(:free_lock) }
   id = @create(:held_lock(task, 1))
@@ -46,7 +47,7 @@ fn Kernel.abandon_locks(edit self, task: TaskSlot) {
 // Call this for each object that a task has just taken. It only acts on a lock's first hold.
 fn Kernel.add_to_held(edit self, task: TaskSlot, id: ObjectId) {
   proved require @is_well_formed()
-  claim @is_well_formed() and @keeps_tasks(old self)
+  claim @is_well_formed() and @keeps_tasks(old self) and @keeps_references(old self)
 
   if @states[id] is :held_lock(_, 1) {
     @objects[id].held_at =
@@ -56,7 +57,7 @@ fn Kernel.add_to_held(edit self, task: TaskSlot, id: ObjectId) {
 
 fn Kernel.remove_from_held(edit self, task: TaskSlot, id: ObjectId) {
   proved require @is_well_formed()
-  claim @is_well_formed() and @keeps_tasks(old self)
+  claim @is_well_formed() and @keeps_tasks(old self) and @keeps_references(old self)
 
   place = @objects[id].held_at.take() else panic("a held lock is in its owner's list")
   @held_locks.remove(edit @tasks.at(u32(task)).held_locks, place, proof_only(u32(task)))

@@ -75,6 +75,10 @@ pub spec fn Slots.value_at(self, index: u32) -> T? {
   if index < @slots.size { @slots[index].value } else { none }
 }
 
+pub spec fn Slots.count(self, matches: fn(T) -> Bool) -> Int {
+  @slots.count(slot => slot.value is some(value) and matches(value))
+}
+
 pub spec fn Slots.differs_only_at(self, before: Slots<T>, index: u32) -> Bool {
   every other: u32 {
     other == index or identical(@value_at(other), before.value_at(other))

@@ -23,7 +23,8 @@ fn Kernel.plan(self, direction: Direction, handle: Handle, buffer: Buffer) -> Tr
 
 // Takes a transfer as far as it can go, and blocks the task if it isn't finished.
 fn Kernel.transfer(edit self, task: TaskSlot, planned: Transfer, edit memory: [u8]) -> Outcome {
-  proved require @is_sound() and @is_running(task)
+  proved require @is_sound() and @is_running(task) and @references_to(planned.stream) > 0
+  claim every id: ObjectId { @spare_references(id) == (old self).spare_references(id) }
   claim @is_sound() and @keeps_other_tasks(old self, task)
 
   var transfer = planned
@@ -37,7 +38,8 @@ fn Kernel.transfer(edit self, task: TaskSlot, planned: Transfer, edit memory: [u
 
 // The task's reference keeps the channel open, even if its last handle is closed meanwhile.
 fn Kernel.block_on_stream(edit self, task: TaskSlot, transfer: Transfer) fails Status {
-  proved require @is_sound() and @is_running(task)
+  proved require @is_sound() and @is_running(task) and @references_to(transfer.stream) > 0
+  claim every id: ObjectId { @spare_references(id) == (old self).spare_references(id) }
   claim @is_sound() and @keeps_other_tasks(old self, task)
 
   until: Until = match transfer.direction {
@@ -55,7 +57,7 @@ fn Kernel.resume_transfer(
   transfer: Transfer,
   edit memory: [u8],
 ) -> Outcome {
-  proved require @is_sound() and @is_running(task)
+  proved require @is_sound() and @is_running(task) and @spare_references(transfer.stream) > 0
   claim @is_sound() and @keeps_other_tasks(old self, task)
 
   outcome = @transfer(task, transfer, edit memory)
@@ -65,6 +67,8 @@ fn Kernel.resume_transfer(
 
 // Moves what bytes it can, and returns how the transfer ended, or none if it has to block.
 fn Transfer.advance(edit self, edit memory: [u8]) -> Status? {
+  claim @stream == old @stream
+
   // This is checked on every try, since the guest's memory may shrink while the task is asleep.
   end = Int(@buffer.address) + Int(@buffer.size)
   if end > memory.size { return :bad_address }

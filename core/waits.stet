@@ -82,6 +82,10 @@ fn Kernel.prepare_wait(edit self, task: TaskSlot, call: WaitCall) fails Status {
   claim @activity_of(task) == (old self).activity_of(task)
   claim identical(@places_of(task), (old self).places_of(task))
 
+  claim if succeeds {
+    every id in @wanted_by(task) { @references_to(id) > 0 }
+  }
+
   claim if succeeds { @has_stored(call, task) }
 
   if call.count() == 0 { fail :bad_argument }
@@ -91,6 +95,7 @@ fn Kernel.prepare_wait(edit self, task: TaskSlot, call: WaitCall) fails Status {
   wait.blocker = 0
   wait.wanted.clear()
   for position in 0..call.count() {
+    invariant @keeps_references(old self)
     invariant wait.wanted.size == position
     invariant every at, id in wait.wanted { @handles.get(u64(call.handle(at))) == id }
 
@@ -109,7 +114,7 @@ fn Kernel.prepare_wait(edit self, task: TaskSlot, call: WaitCall) fails Status {
 // Gives a task what it's waiting for, or returns none if that isn't ready.
 fn Kernel.try_to_take(edit self, task: TaskSlot) -> Reply? {
   proved require @is_well_formed()
-  claim @is_well_formed() and @keeps_tasks(old self)
+  claim @is_well_formed() and @keeps_tasks(old self) and @keeps_references(old self)
   claim (result is not none) == (old self).can_go_on(task)
   claim if result is some(reply) {
     reply.status is :ok | :abandoned
@@ -132,7 +137,7 @@ fn Kernel.try_to_take(edit self, task: TaskSlot) -> Reply? {
       reply = try states.take_all(edit @states, wait.wanted, task, edit wait.blocker)
       count = wait.wanted.size
       for position in 0..count {
-        invariant @is_well_formed() and @keeps_tasks(old self)
+        invariant @is_well_formed() and @keeps_tasks(old self) and @keeps_references(old self)
 
         @add_to_held(task, @task(task).wait.wanted[position])
       }
@@ -144,6 +149,7 @@ fn Kernel.try_to_take(edit self, task: TaskSlot) -> Reply? {
 
 fn Kernel.join_queues(edit self, task: TaskSlot) {
   proved require @is_well_formed() and @places_of(task).size == 0
+  proved require every id in @wanted_by(task) { @references_to(id) > 0 }
   claim @is_well_formed() and @is_queued(task)
   claim @keeps_other_tasks(old self, task) and @keeps_wait(old self, task)
   claim @activity_of(task) == (old self).activity_of(task)
@@ -151,6 +157,8 @@ fn Kernel.join_queues(edit self, task: TaskSlot) {
   edit wait = @tasks.at(u32(task)).wait
   for position, id in wait.wanted {
     invariant @has_linked_queues()
+    invariant @has_counted_references()
+    invariant every other in wait.wanted { @references_to(other) > 0 }
     invariant every spot in wait.places {
       spot.0 < @objects.size and @objects[spot.0].waiters.last == spot.1
     }
