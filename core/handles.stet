@@ -15,6 +15,7 @@ fn Kernel.create(edit self, state: State) -> ObjectId {
   proved require @is_well_formed()
   claim @is_well_formed() and @keeps_tasks(old self)
   claim not @vacant_objects.has(result)
+  claim if (old self).is_sound() { @is_sound() }
 
   // The object that it replaces has no handle, no waiter and no transfer.
   claim (old self).references_to(result) == 0

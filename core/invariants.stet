@@ -4,13 +4,31 @@
 part of kernel
 
 // Layer claims this of its kernel, so every call has to keep it.
-pub spec fn Kernel.is_sound(self) -> Bool {
+pub spec fn Kernel.is_sound(self) -> Bool { @is_consistent() and @strands_nobody() }
+
+// No task is waiting for something that it could have.
+pub spec fn Kernel.strands_nobody(self) -> Bool {
+  every task: TaskSlot {
+    if @is_waiting(task) { not @can_go_on(task) }
+  }
+}
+
+// The same, while an object that has just become ready is being offered to its waiters.
+spec fn Kernel.strands_nobody_without(self, id: ObjectId) -> Bool {
+  every task: TaskSlot {
+    if @is_waiting(task) { @is_held_up_without(id, task) }
+  }
+}
+
+spec fn Kernel.is_consistent(self) -> Bool {
   @is_well_formed() and every task: TaskSlot { @is_in_right_queues(task) }
 }
 
-// The same, while one task is in the middle of going to sleep or waking.
+// This holds while one task is in the middle of going to sleep or waking.
 spec fn Kernel.is_sound_apart_from(self, task: TaskSlot) -> Bool {
-  @is_well_formed() and every other: TaskSlot { other == task or @is_in_right_queues(other) }
+  @is_well_formed()
+    and @strands_nobody()
+    and every other: TaskSlot { other == task or @is_in_right_queues(other) }
 }
 
 // This part also holds between the steps of a call.
@@ -145,5 +163,27 @@ spec fn Kernel.keeps_others_in_line(self, before: Kernel, task: TaskSlot) -> Boo
       or (@waiters.entry(place) is none
         and before.waiters.entry(place) is some(entry)
         and entry.item == task)
+  }
+}
+
+// A change to one object's state can only help the tasks that were held up by that object.
+proof fn one_state_changed(before: Kernel, after: Kernel, id: ObjectId) {
+  require before.is_sound() and id < before.states.size == after.states.size
+  require identical(after, Kernel { ..before, states: after.states })
+  require every other, state in before.states { other == id or after.states[other] == state }
+
+  claim after.is_consistent() and after.keeps_tasks(before)
+  claim after.strands_nobody_without(id)
+}
+
+// What one task takes is no help to another.
+proof fn one_task_took(before: Kernel, after: Kernel, taker: TaskSlot, id: ObjectId) {
+  require before.strands_nobody_without(id)
+  require states.only_uses_up(before.states, after.states, taker)
+  require after.keeps_other_tasks(before, taker) and not after.is_waiting(taker)
+
+  claim after.strands_nobody_without(id)
+  claim if id < after.states.size and after.states[id].is_used_up_by(taker) {
+    after.strands_nobody()
   }
 }

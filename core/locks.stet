@@ -6,6 +6,7 @@ fn Kernel.create_lock(edit self, task: TaskSlot, is_held: Bool) -> ObjectId {
   proved require @is_well_formed()
   claim @is_well_formed() and @keeps_tasks(old self)
   claim not @vacant_objects.has(result)
+  claim if (old self).is_sound() { @is_sound() }
 
   if not is_held { return @create(:free_lock) }
   id = @create(:held_lock(task, 1))
@@ -15,13 +16,14 @@ fn Kernel.create_lock(edit self, task: TaskSlot, is_held: Bool) -> ObjectId {
 
 // Returns how many holds the task still has.
 fn Kernel.release_lock(edit self, task: TaskSlot, id: ObjectId) -> Int fails Status {
-  proved require @is_sound()
+  proved require @is_sound() and @is_running(task)
   claim @is_sound() and @only_releases(old self)
 
   claim if (old @objects).get(id) is some(object) and object.waiters.is_empty() { avoids_host() }
 
   holds = @states[id].release(task)
   if holds == 0 {
+    proof one_state_changed(old self, self, id)
     @remove_from_held(task, id)
     @release_first_waiter(id)
   }
@@ -39,7 +41,9 @@ fn Kernel.abandon_locks(edit self, task: TaskSlot) {
 
     id = @held_locks.item(place)
     @remove_from_held(task, id)
+    spec before = self
     @states[id] = :abandoned_lock
+    proof one_state_changed(before, self, id)
     @release_first_waiter(id)
   }
 }

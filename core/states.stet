@@ -95,7 +95,7 @@ pub fn take_any(edit states: [State], wanted: [ObjectId], task: TaskSlot) -> Rep
     }
   }
 
-  claim leaves_others_their_locks(before, states, task)
+  claim leaves_others_their_locks(before, states, task) and only_uses_up(before, states, task)
 
   for position, id in wanted {
     state = states[id]
@@ -133,7 +133,13 @@ pub fn take_all(
     states[id] == state or any other in wanted { other == id }
   }
 
-  claim leaves_others_their_locks(before, states, task)
+  claim if result is not none {
+    every id in wanted {
+      before[id] is :event(:manual, _) or states[id].is_used_up_by(task)
+    }
+  }
+
+  claim leaves_others_their_locks(before, states, task) and only_uses_up(before, states, task)
 
   if find_unready(states, wanted, task, blocker) is some(position) {
     blocker = position
@@ -146,6 +152,11 @@ pub fn take_all(
       every at, other in wanted {
         states[other] == if at < position { before[other].taken_by(task) } else { before[other] }
       }
+    }
+
+    invariant only_uses_up(before, states, task)
+    invariant every at in 0..position {
+      before[wanted[at]] is :event(:manual, _) or states[wanted[at]].is_used_up_by(task)
     }
 
     if states[id] is :abandoned_lock and reply.status is :ok {
@@ -184,4 +195,15 @@ spec fn leaves_others_their_locks(before: [State], after: [State], task: TaskSlo
   after.size == before.size and every id, state in before {
     if state is :held_lock(owner, _) and owner != task { after[id] == state }
   }
+}
+
+// Whether no other task can take the object, now that this one has.
+pub spec fn State.is_used_up_by(self, task: TaskSlot) -> Bool {
+  self is :event(:automatic, false) or (self is :held_lock(owner, _) and owner == task)
+}
+
+// Whether the only change is that a task has used up some objects, so none is newly ready.
+pub spec fn only_uses_up(before: [State], after: [State], task: TaskSlot) -> Bool {
+  after.size == before.size
+    and every id, state in before { after[id] == state or after[id].is_used_up_by(task) }
 }

@@ -48,7 +48,7 @@ fn Kernel.wait(edit self, task: TaskSlot, call: WaitCall) -> Outcome fails Statu
 // The host may end a sleep early, so only the time that was slept says whether a wait is over.
 fn Kernel.resume_wait(edit self, task: TaskSlot, slept: Duration) -> Outcome fails Status {
   proved require @is_sound_apart_from(task)
-  proved require @is_running(task) and @is_queued(task)
+  proved require @is_running(task) and @is_queued(task) and not @can_go_on(task)
   claim @is_sound() and @keeps_other_tasks(old self, task)
 
   time_left = @task(task).wait.time_left.map(time => time - slept)
@@ -62,7 +62,7 @@ fn Kernel.resume_wait(edit self, task: TaskSlot, slept: Duration) -> Outcome fai
 
 fn Kernel.sleep_in_queues(edit self, task: TaskSlot, time_left: Duration?) -> Outcome fails Status {
   proved require @is_sound_apart_from(task)
-  proved require @is_running(task) and @is_queued(task)
+  proved require @is_running(task) and @is_queued(task) and not @can_go_on(task)
   claim @is_sound() and @keeps_other_tasks(old self, task)
 
   @task(task).wait.time_left = time_left
@@ -116,6 +116,8 @@ fn Kernel.try_to_take(edit self, task: TaskSlot) -> Reply? {
   proved require @is_well_formed()
   claim @is_well_formed() and @keeps_tasks(old self) and @keeps_references(old self)
   claim (result is not none) == (old self).can_go_on(task)
+  claim states.only_uses_up(old @states, @states, task)
+  claim if result is not none { @has_used_up_what_it_needed(old self, task) }
   claim if result is some(reply) {
     reply.status is :ok | :abandoned
   } else {
@@ -214,6 +216,7 @@ fn Kernel.set_event(edit self, id: ObjectId) -> Bool fails Status {
   claim if (old @objects).get(id) is some(object) and object.waiters.is_empty() { avoids_host() }
 
   if @states[id].change_event(true) { return true }
+  proof one_state_changed(old self, self, id)
   if @states[id] is :event(:manual, _) {
     @release_every_waiter(id)
   } else {
@@ -225,26 +228,40 @@ fn Kernel.set_event(edit self, id: ObjectId) -> Bool fails Status {
 
 // Releases the task that has waited longest, of those whose waits can now be met.
 fn Kernel.release_first_waiter(edit self, id: ObjectId) {
-  proved require @is_sound()
+  proved require @is_consistent() and @strands_nobody_without(id) and id < @states.size
+  proved require @states[id] is not :event(:manual, _)
   claim @is_sound() and @only_releases(old self)
 
   var cursor = @objects[id].waiters.first
   while cursor is some(place) {
-    invariant @is_sound() and @only_releases(old self)
+    invariant @is_consistent() and @only_releases(old self)
+    invariant @strands_nobody_without(id)
+    invariant @states == old @states
+    invariant @has_served(id, cursor)
     invariant if cursor is some(next) { @waiters.is_in(next, id) }
 
-    if @try_to_release(@waiters.item(place)) { return }
+    spec before = self
+    waiter = @waiters.item(place)
+    if @try_to_release(waiter) {
+      // It was held up by this object alone, so it has used it up, and nobody else can have it.
+      prove before.is_held_up_without(id, waiter) and @states[id].is_used_up_by(waiter)
+      proof one_task_took(before, self, waiter, id)
+      return
+    }
+
     cursor = @waiters.next(place)
   }
 }
 
 fn Kernel.release_every_waiter(edit self, id: ObjectId) {
-  proved require @is_sound()
+  proved require @is_consistent() and @strands_nobody_without(id) and id < @states.size
   claim @is_sound() and @only_releases(old self)
 
   var cursor = @objects[id].waiters.first
   while cursor is some(place) {
-    invariant @is_sound() and @only_releases(old self)
+    invariant @is_consistent() and @only_releases(old self)
+    invariant @strands_nobody_without(id)
+    invariant @has_served(id, cursor)
     invariant if cursor is some(next) { @waiters.is_in(next, id) }
 
     cursor = @waiters.next(place)  // A task that's released gives up its place.
@@ -254,10 +271,13 @@ fn Kernel.release_every_waiter(edit self, id: ObjectId) {
 }
 
 fn Kernel.try_to_release(edit self, task: TaskSlot) -> Bool {
-  proved require @is_sound() and @is_waiting(task)
-  claim @is_sound() and @only_releases(old self)
+  proved require @is_consistent() and @is_waiting(task)
+  claim @is_consistent() and @only_releases(old self)
   claim if result { @keeps_other_tasks(old self, task) } else { @keeps_tasks(old self) }
   claim @keeps_others_in_line(old self, task)
+  claim result == (old self).can_go_on(task) and result != @is_waiting(task)
+  claim states.only_uses_up(old @states, @states, task)
+  claim if result { @has_used_up_what_it_needed(old self, task) }
 
   // A task that stays asleep consumes nothing, and one that's released is woken.
   claim result or @states == old @states
@@ -294,6 +314,33 @@ spec fn Kernel.can_go_on(self, task: TaskSlot) -> Bool {
     every id in @wanted_by(task) { @can_take(id, task) }
   } else {
     any id in @wanted_by(task) { @can_take(id, task) }
+  }
+}
+
+// Whether a task couldn't go on if one object weren't ready.
+spec fn Kernel.is_held_up_without(self, missing: ObjectId, task: TaskSlot) -> Bool {
+  if @mode_of(task) == :all {
+    any id in @wanted_by(task) { id == missing or not @can_take(id, task) }
+  } else {
+    every id in @wanted_by(task) { id == missing or not @can_take(id, task) }
+  }
+}
+
+// Whether each waiter that a walk through an object's queue has passed is unable to go on.
+spec fn Kernel.has_served(self, id: ObjectId, cursor: Place?) -> Bool {
+  every place: Place {
+    if @waiters.is_passed(place, id, cursor) and @waiters.entry(place) is some(entry) {
+      not @can_go_on(entry.item)
+    }
+  }
+}
+
+// Whether a task has used up each object that it couldn't have gone on without.
+spec fn Kernel.has_used_up_what_it_needed(self, before: Kernel, task: TaskSlot) -> Bool {
+  @states.size == before.states.size and every id: ObjectId {
+    if id < @states.size and before.is_held_up_without(id, task) {
+      before.states[id] is :event(:manual, _) or @states[id].is_used_up_by(task)
+    }
   }
 }
 
