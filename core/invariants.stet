@@ -33,7 +33,12 @@ spec fn Kernel.is_sound_apart_from(self, task: TaskSlot) -> Bool {
 
 // This part also holds between the steps of a call.
 spec fn Kernel.is_well_formed(self) -> Bool {
-  @tasks.is_valid() and @handles.is_valid() and @has_linked_queues() and @has_counted_references()
+  @tasks.is_valid()
+    and @handles.is_valid()
+    and @has_linked_queues()
+    and @has_counted_references()
+    and @waits_begun >= 0
+    and every object in @objects { object.last_listed_in <= @waits_begun }
 }
 
 // The queues and the tasks agree on who stands where, and no task is in one queue twice.

@@ -184,7 +184,7 @@ fn find_unready(states: [State], wanted: [ObjectId], task: TaskSlot, start: Size
   none
 }
 
-spec fn has_no_repeats(ids: [ObjectId]) -> Bool {
+pub spec fn has_no_repeats(ids: [ObjectId]) -> Bool {
   every later in 0..ids.size {
     every earlier in 0..later { ids[earlier] != ids[later] }
   }

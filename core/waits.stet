@@ -21,6 +21,9 @@ fn Kernel.wait(edit self, task: TaskSlot, call: WaitCall) -> Outcome fails Statu
   spec before = old self
   spec has_taken = succeeds and result is :done(reply) and reply.status is not :timed_out
 
+  // A valid wait is only refused if it has to sleep, and the host won't let it.
+  claim fails == (not before.is_valid_wait(call) or Host.sleep failed _)
+
   // A wait that blocks, times out or is refused consumes nothing.
   claim has_taken or @states == before.states
   claim if succeeds { has_taken == before.can_meet(call, task) }
@@ -64,6 +67,7 @@ fn Kernel.sleep_in_queues(edit self, task: TaskSlot, time_left: Duration?) -> Ou
   proved require @is_sound_apart_from(task)
   proved require @is_running(task) and @is_queued(task) and not @can_go_on(task)
   claim @is_sound() and @keeps_other_tasks(old self, task)
+  claim fails == (Host.sleep failed _)
 
   @task(task).wait.time_left = time_left
   until: Until = if time_left is some(time) { :elapsed(time) } else { :woken }
@@ -82,6 +86,8 @@ fn Kernel.prepare_wait(edit self, task: TaskSlot, call: WaitCall) fails Status {
   claim @activity_of(task) == (old self).activity_of(task)
   claim identical(@places_of(task), (old self).places_of(task))
 
+  claim succeeds == (old self).is_valid_wait(call)
+  claim if fails status { status.is_error() }
   claim if succeeds {
     every id in @wanted_by(task) { @references_to(id) > 0 }
   }
@@ -98,6 +104,12 @@ fn Kernel.prepare_wait(edit self, task: TaskSlot, call: WaitCall) fails Status {
     invariant @keeps_references(old self)
     invariant wait.wanted.size == position
     invariant every at, id in wait.wanted { @handles.get(u64(call.handle(at))) == id }
+    invariant every id in wait.wanted { id < @states.size and @states[id] is not :stream(_, _) }
+    invariant if call.mode is :all {
+      states.has_no_repeats(wait.wanted) and every id, object in @objects {
+        (object.last_listed_in == @waits_begun) == any listed in wait.wanted { listed == id }
+      }
+    }
 
     id = @handles.get(u64(call.handle(position))) else fail :bad_handle
     if @states[id] is :stream(_, _) { fail :wrong_type }
@@ -108,6 +120,7 @@ fn Kernel.prepare_wait(edit self, task: TaskSlot, call: WaitCall) fails Status {
     }
 
     wait.wanted.push(id)
+    prove wait.wanted[position] == id
   }
 }
 
@@ -291,7 +304,7 @@ fn Kernel.try_to_release(edit self, task: TaskSlot) -> Bool {
 }
 
 spec fn Kernel.is_ready(self, handle: Handle, task: TaskSlot) -> Bool {
-  @handles.get(u64(handle)) is some(id) and @can_take(id, task)
+  @object_named(handle) is some(id) and @can_take(id, task)
 }
 
 spec fn Kernel.can_meet(self, call: WaitCall, task: TaskSlot) -> Bool {
@@ -301,11 +314,25 @@ spec fn Kernel.can_meet(self, call: WaitCall, task: TaskSlot) -> Bool {
   }
 }
 
+// A list has at least one handle, and only events and locks. A wait for all names none twice.
+spec fn Kernel.is_valid_wait(self, call: WaitCall) -> Bool {
+  call.count() > 0 and every position in 0..call.count() {
+    @object_named(call.handle(position)) is some(id)
+      and id < @states.size
+      and @states[id] is not :stream(_, _)
+      and if call.mode is :all {
+        every earlier in 0..position { @object_named(call.handle(earlier)) != id }
+      }
+  }
+}
+
+spec fn Kernel.object_named(self, handle: Handle) -> ObjectId? { @handles.get(u64(handle)) }
+
 // Whether a task's stored wait is the one in the call, with each handle resolved.
 spec fn Kernel.has_stored(self, call: WaitCall, task: TaskSlot) -> Bool {
   @mode_of(task) == call.mode
     and @wanted_by(task).size == call.count()
-    and every position, id in @wanted_by(task) { @handles.get(u64(call.handle(position))) == id }
+    and every position, id in @wanted_by(task) { @object_named(call.handle(position)) == id }
 }
 
 // Whether a task could have what its stored wait asks for.
