@@ -85,7 +85,11 @@ spec fn Kernel.transfers_on(self, id: ObjectId) -> Int {
 
 // A waiting task is in the queue of each object that it wants, and no other task is in any.
 spec fn Kernel.is_in_right_queues(self, task: TaskSlot) -> Bool {
-  if @is_waiting(task) { @is_queued(task) } else { @places_of(task).size == 0 }
+  if @is_waiting(task) {
+    @is_queued(task) and @has_valid_list(task)
+  } else {
+    @places_of(task).size == 0
+  }
 }
 
 spec fn Kernel.is_queued(self, task: TaskSlot) -> Bool {

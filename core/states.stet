@@ -21,6 +21,11 @@ pub type State =
   | stream(Channel, Access)
 
 pub fn State.is_ready(self, task: TaskSlot) -> Bool {
+  // Other claims use this function, so they wouldn't notice a slip in it.
+  claim result
+    == (self is :event(_, true) | :free_lock | :abandoned_lock
+      or (self is :held_lock(owner, _) and owner == task))
+
   match self {
     :event(_, is_set) => is_set
     :free_lock | :abandoned_lock => true
@@ -31,8 +36,7 @@ pub fn State.is_ready(self, task: TaskSlot) -> Bool {
 
 // Returns the state after a wait has taken the object.
 pub fn State.taken_by(self, task: TaskSlot) -> State {
-  claim if self is :event(:automatic, _) { result == :event(:automatic, false) }
-  claim if self is :event(:manual, _) { result == self }
+  claim is_taken(self, result, task)
 
   match self {
     :event(:automatic, _) => :event(:automatic, false)
@@ -83,18 +87,7 @@ pub fn take_any(edit states: [State], wanted: [ObjectId], task: TaskSlot) -> Rep
   claim (result is none)
     == every id in wanted { id < before.size and not before[id].is_ready(task) }
   claim if result is none { states == before }
-  claim if result is some(reply) {
-    reply.value < wanted.size
-      and before[wanted[Int(reply.value)]].is_ready(task)
-      and every earlier in 0..Int(reply.value) { not before[wanted[earlier]].is_ready(task) }
-  }
-
-  claim if result is some(reply) {
-    every id, state in before {
-      states[id] == if id == wanted[Int(reply.value)] { state.taken_by(task) } else { state }
-    }
-  }
-
+  claim if result is some(reply) { took_first_ready(before, states, wanted, task, reply) }
   claim leaves_others_their_locks(before, states, task) and only_uses_up(before, states, task)
 
   for position, id in wanted {
@@ -125,8 +118,8 @@ pub fn take_all(
   claim (result is not none)
     == every id in wanted { id < before.size and before[id].is_ready(task) }
   claim if result is none { states == before }
-  claim if result is not none and has_no_repeats(wanted) {
-    every id in wanted { states[id] == before[id].taken_by(task) }
+  claim if result is some(reply) and has_no_repeats(wanted) {
+    took_every_one(before, states, wanted, task, reply)
   }
 
   claim every id, state in before {
@@ -150,9 +143,15 @@ pub fn take_all(
   for position, id in wanted {
     invariant if has_no_repeats(wanted) {
       every at, other in wanted {
-        states[other] == if at < position { before[other].taken_by(task) } else { before[other] }
+        if at < position {
+          is_taken(before[other], states[other], task)
+        } else {
+          states[other] == before[other]
+        }
       }
     }
+
+    invariant if has_no_repeats(wanted) { reports_first_abandoned(before, wanted, position, reply) }
 
     invariant only_uses_up(before, states, task)
     invariant every at in 0..position {
@@ -182,6 +181,74 @@ fn find_unready(states: [State], wanted: [ObjectId], task: TaskSlot, start: Size
   }
 
   none
+}
+
+// What a wait does to an object that it takes.
+spec fn is_taken(before: State, after: State, task: TaskSlot) -> Bool {
+  match before {
+    :event(:automatic, _) => after is :event(:automatic, false)
+    :event(:manual, _) | :stream(_, _) => after == before
+    :free_lock | :abandoned_lock => after == :held_lock(task, 1)
+    :held_lock(owner, depth) =>
+      after is :held_lock(same, deeper) and same == owner and deeper == depth + 1
+  }
+}
+
+// The reply has the position of the first ready object, and nothing else was taken.
+pub spec fn took_first_ready(
+  before: [State],
+  after: [State],
+  wanted: [ObjectId],
+  task: TaskSlot,
+  reply: Reply,
+) -> Bool {
+  position = Int(reply.value)
+  after.size == before.size
+    and wanted.get(position) is some(chosen)
+    and chosen < before.size
+    and before[chosen].is_ready(task)
+    and (every earlier in 0..position {
+      wanted[earlier] < before.size and not before[wanted[earlier]].is_ready(task)
+    })
+    and reply.status == (if before[chosen] is :abandoned_lock { :abandoned } else { :ok })
+    and every id, state in before {
+      if id == chosen { is_taken(state, after[id], task) } else { after[id] == state }
+    }
+}
+
+// Each wanted object was ready, and was taken once. Nothing else was taken.
+pub spec fn took_every_one(
+  before: [State],
+  after: [State],
+  wanted: [ObjectId],
+  task: TaskSlot,
+  reply: Reply,
+) -> Bool {
+  after.size == before.size
+    and (every id in wanted {
+      id < before.size and before[id].is_ready(task) and is_taken(before[id], after[id], task)
+    })
+    and (every id, state in before {
+      after[id] == state or any other in wanted { other == id }
+    })
+    and reports_first_abandoned(before, wanted, wanted.size, reply)
+}
+
+// Whether the reply is right for the first `count` of the wanted objects.
+spec fn reports_first_abandoned(
+  states: [State],
+  wanted: [ObjectId],
+  count: Int,
+  reply: Reply,
+) -> Bool {
+  end = if reply.status is :abandoned { Int(reply.value) } else { count }
+  (reply == Reply {}
+      or (reply.status is :abandoned and end < count and is_abandoned_at(states, wanted, end)))
+    and every position in 0..end { not is_abandoned_at(states, wanted, position) }
+}
+
+spec fn is_abandoned_at(states: [State], wanted: [ObjectId], position: Int) -> Bool {
+  wanted.get(position) is some(id) and states.get(id) is some(:abandoned_lock)
 }
 
 pub spec fn has_no_repeats(ids: [ObjectId]) -> Bool {

@@ -28,6 +28,8 @@ fn Kernel.wait(edit self, task: TaskSlot, call: WaitCall) -> Outcome fails Statu
   claim has_taken or @states == before.states
   claim if succeeds { has_taken == before.can_meet(call, task) }
 
+  claim if succeeds { @has_stored(call, task) }
+  claim if has_taken and result is :done(reply) { @has_taken(before, task, reply) }
   claim if has_taken and call.mode is :any_one and result is :done(reply) {
     reply.value < call.count()
       and before.is_ready(call.handle(Int(reply.value)), task)
@@ -50,9 +52,11 @@ fn Kernel.wait(edit self, task: TaskSlot, call: WaitCall) -> Outcome fails Statu
 
 // The host may end a sleep early, so only the time that was slept says whether a wait is over.
 fn Kernel.resume_wait(edit self, task: TaskSlot, slept: Duration) -> Outcome fails Status {
-  proved require @is_sound_apart_from(task)
-  proved require @is_running(task) and @is_queued(task) and not @can_go_on(task)
+  proved require @is_sound_apart_from(task) and @is_running(task)
+  proved require @has_valid_list(task) and @is_queued(task) and not @can_go_on(task)
   claim @is_sound() and @keeps_other_tasks(old self, task)
+  claim @mode_of(task) == (old self).mode_of(task)
+  claim identical(@wanted_by(task), (old self).wanted_by(task))
 
   time_left = @task(task).wait.time_left.map(time => time - slept)
   if time_left is some(time) and time <= 0s {
@@ -64,9 +68,11 @@ fn Kernel.resume_wait(edit self, task: TaskSlot, slept: Duration) -> Outcome fai
 }
 
 fn Kernel.sleep_in_queues(edit self, task: TaskSlot, time_left: Duration?) -> Outcome fails Status {
-  proved require @is_sound_apart_from(task)
-  proved require @is_running(task) and @is_queued(task) and not @can_go_on(task)
+  proved require @is_sound_apart_from(task) and @is_running(task)
+  proved require @has_valid_list(task) and @is_queued(task) and not @can_go_on(task)
   claim @is_sound() and @keeps_other_tasks(old self, task)
+  claim @mode_of(task) == (old self).mode_of(task)
+  claim identical(@wanted_by(task), (old self).wanted_by(task))
   claim fails == (Host.sleep failed _)
 
   @task(task).wait.time_left = time_left
@@ -92,7 +98,7 @@ fn Kernel.prepare_wait(edit self, task: TaskSlot, call: WaitCall) fails Status {
     every id in @wanted_by(task) { @references_to(id) > 0 }
   }
 
-  claim if succeeds { @has_stored(call, task) }
+  claim if succeeds { @has_stored(call, task) and @has_valid_list(task) }
 
   if call.count() == 0 { fail :bad_argument }
   @waits_begun += 1
@@ -126,19 +132,15 @@ fn Kernel.prepare_wait(edit self, task: TaskSlot, call: WaitCall) fails Status {
 
 // Gives a task what it's waiting for, or returns none if that isn't ready.
 fn Kernel.try_to_take(edit self, task: TaskSlot) -> Reply? {
-  proved require @is_well_formed()
+  proved require @is_well_formed() and @has_valid_list(task)
   claim @is_well_formed() and @keeps_tasks(old self) and @keeps_references(old self)
   claim (result is not none) == (old self).can_go_on(task)
   claim states.only_uses_up(old @states, @states, task)
   claim if result is not none { @has_used_up_what_it_needed(old self, task) }
   claim if result is some(reply) {
-    reply.status is :ok | :abandoned
+    @has_taken(old self, task, reply)
   } else {
     @states == old @states
-  }
-
-  claim if result is some(reply) and @mode_of(task) == :any_one {
-    (old self).is_first_ready(Int(reply.value), task)
   }
 
   edit wait = @tasks.at(u32(task)).wait
@@ -295,6 +297,10 @@ fn Kernel.try_to_release(edit self, task: TaskSlot) -> Bool {
   // A task that stays asleep consumes nothing, and one that's released is woken.
   claim result or @states == old @states
   claim Host.wake.calls.size == Int(result)
+  claim every Host.wake(woken) returned _ { @find_task(woken) == task }
+  claim if result {
+    @activity_of(task) is some(:released(reply)) and @has_taken(old self, task, reply)
+  }
 
   reply = @try_to_take(task) else return false
   @leave_queues(task)
@@ -375,9 +381,15 @@ spec fn Kernel.can_take(self, id: ObjectId, task: TaskSlot) -> Bool {
   id < @states.size and @states[id].is_ready(task)
 }
 
-spec fn Kernel.is_first_ready(self, position: Int, task: TaskSlot) -> Bool {
-  wanted = @wanted_by(task)
-  0 <= position < wanted.size
-    and @can_take(wanted[position], task)
-    and every earlier in 0..position { not @can_take(wanted[earlier], task) }
+// Whether a task has taken just what its stored wait asks for, and the reply says so.
+spec fn Kernel.has_taken(self, before: Kernel, task: TaskSlot, reply: Reply) -> Bool {
+  if @mode_of(task) == :all {
+    states.took_every_one(before.states, @states, @wanted_by(task), task, reply)
+  } else {
+    states.took_first_ready(before.states, @states, @wanted_by(task), task, reply)
+  }
+}
+
+spec fn Kernel.has_valid_list(self, task: TaskSlot) -> Bool {
+  if @mode_of(task) == :all { states.has_no_repeats(@wanted_by(task)) }
 }
