@@ -58,6 +58,9 @@ pub const hung_up: Errno = Errno(32)
 
 // Returns what the guest is told in place of this error.
 pub fn Errno.status(self) -> Status {
+  claim never panics
+  claim terminates
+
   // Whatever the host says, the guest sees an error, and its code isn't the number or its negation.
   claim result.is_error()
   claim result.code != @number and result.code != (1 << 32) - @number

@@ -26,7 +26,8 @@ pub data Buffer { address: u32, size: u32 }
 pub type Mode = any_one | all
 
 // The handles stay in the packet, so that decoding needn't allocate.
-pub type WaitCall { pub mode: Mode, pub timeout: Duration?, packed_handles: [u8] }
+pub type WaitCall { pub mode: Mode, pub readonly timeout: Duration?, packed_handles: [u8] }
+  claim if @timeout is some(time) { time >= 0s }
 
 pub fn WaitCall.count(self) -> Size { @packed_handles.size / 8 }
 

@@ -1,7 +1,7 @@
 // The guest's kernel, rebuilt on the host's. Events, locks and their queues all live here, so the
 // host is only needed to stop and start tasks.
 
-part handles, invariants, locks, streams, waits
+part handles, invariants, locks, promises, streams, waits
 
 import ../guest { Handle, Outcome, Reply, Status }
 import ../host { Channel, Host, TaskId, Until }
@@ -151,6 +151,7 @@ fn Kernel.block(edit self, task: TaskSlot, activity: Activity, until: Until) fai
 
   claim @keeps_other_tasks(old self, task)
   claim @keeps_wait(old self, task) and identical(@places_of(task), (old self).places_of(task))
+  claim if fails status { status.is_error() }
   claim @activity_of(task) == if succeeds { some(activity) } else { (old self).activity_of(task) }
 
   Host.sleep(@id_of(task), until) catch errno { fail errno.status() }

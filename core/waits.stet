@@ -28,14 +28,18 @@ fn Kernel.wait(edit self, task: TaskSlot, call: WaitCall) -> Outcome fails Statu
   claim has_taken or @states == before.states
   claim if succeeds { has_taken == before.can_meet(call, task) }
 
-  claim if succeeds { @has_stored(call, task) }
-  claim if has_taken and result is :done(reply) { @has_taken(before, task, reply) }
+  claim if before.is_valid_wait(call) { @has_stored(call, task) }
   claim if has_taken and call.mode is :any_one and result is :done(reply) {
     reply.value < call.count()
       and before.is_ready(call.handle(Int(reply.value)), task)
       and every earlier in 0..Int(reply.value) { not before.is_ready(call.handle(earlier), task) }
   }
 
+  claim if succeeds {
+    @has_waited(before, task, call, result) and not is_error(result)
+  }
+
+  claim before.asked_to_sleep(task, call.timeout)
   claim if before.can_meet(call, task) or call.timeout == 0s { avoids_host() }
 
   @prepare_wait(task, call)
@@ -57,6 +61,12 @@ fn Kernel.resume_wait(edit self, task: TaskSlot, slept: Duration) -> Outcome fai
   claim @is_sound() and @keeps_other_tasks(old self, task)
   claim @mode_of(task) == (old self).mode_of(task)
   claim identical(@wanted_by(task), (old self).wanted_by(task))
+  claim if fails status { status.is_error() and Host.sleep failed _ }
+  claim if succeeds {
+    @has_slept(task, (old self).time_left_after(task, slept), result) and not is_error(result)
+  }
+
+  claim (old self).asked_to_sleep(task, (old self).time_left_after(task, slept))
 
   time_left = @task(task).wait.time_left.map(time => time - slept)
   if time_left is some(time) and time <= 0s {
@@ -74,6 +84,12 @@ fn Kernel.sleep_in_queues(edit self, task: TaskSlot, time_left: Duration?) -> Ou
   claim @mode_of(task) == (old self).mode_of(task)
   claim identical(@wanted_by(task), (old self).wanted_by(task))
   claim fails == (Host.sleep failed _)
+  claim if fails status { status.is_error() and @is_running(task) }
+  claim if succeeds {
+    result is :blocked and @is_waiting(task) and @time_left_for(task) == time_left
+  }
+
+  claim (old self).asked_to_sleep(task, time_left)
 
   @task(task).wait.time_left = time_left
   until: Until = if time_left is some(time) { :elapsed(time) } else { :woken }

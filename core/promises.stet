@@ -1,0 +1,48 @@
+// What the guest is promised of each call, from the kernel before it to the kernel after it. The
+// claims on Layer's methods are written in these terms. None of this is compiled.
+
+part of kernel
+
+// A wait is refused just when it's invalid. Otherwise it takes its objects if it can, and if it
+// can't, it takes nothing, and times out or sleeps with its list and its whole timeout.
+spec fn Kernel.has_waited(
+  self,
+  before: Kernel,
+  task: TaskSlot,
+  call: WaitCall,
+  outcome: Outcome,
+) -> Bool {
+  if not before.is_valid_wait(call) {
+    is_error(outcome) and @states == before.states
+  } else if before.can_meet(call, task) {
+    @has_stored(call, task) and outcome is :done(reply) and @has_taken(before, task, reply)
+  } else {
+    @has_stored(call, task) and @states == before.states and @has_slept(task, call.timeout, outcome)
+  }
+}
+
+// A wait times out just when it has no time left. An error here is the host's refusal to sleep.
+spec fn Kernel.has_slept(self, task: TaskSlot, time_left: Duration?, outcome: Outcome) -> Bool {
+  if time_left is some(time) and time <= 0s {
+    outcome == :done(Reply { status: :timed_out })
+  } else {
+    is_error(outcome)
+      or (outcome is :blocked and @is_waiting(task) and @time_left_for(task) == time_left)
+  }
+}
+
+// The host was only asked to put this task to sleep, and for just this long.
+spec fn Kernel.asked_to_sleep(self, task: TaskSlot, time_left: Duration?) -> Bool {
+  every Host.sleep(sleeper, until) returned _ {
+    @find_task(sleeper) == task
+      and if time_left is some(time) { until == :elapsed(time) } else { until == :woken }
+  }
+}
+
+spec fn Kernel.time_left_after(self, task: TaskSlot, slept: Duration) -> Duration? {
+  if @time_left_for(task) is some(time) { time - slept } else { none }
+}
+
+spec fn is_error(outcome: Outcome) -> Bool {
+  outcome is :done(reply) and reply.status.is_error() and reply.value == 0
+}
