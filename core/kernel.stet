@@ -84,6 +84,7 @@ fn Kernel.task(self, task: TaskSlot) -> edit Task { @tasks.at(u32(task)) }
 pub fn Kernel.call(edit self, task: TaskSlot, packet: [u8], edit memory: [u8]) -> Outcome {
   proved require @is_sound() and @is_running(task)
   claim @is_sound()
+  claim reports_host_errors(result, 0)
 
   @execute(task, calls.decode(packet), edit memory) catch status { :done(Reply { status }) }
 }
@@ -130,6 +131,7 @@ fn Kernel.execute(edit self, task: TaskSlot, call: Call, edit memory: [u8]) -> O
 pub fn Kernel.resume(edit self, task: TaskSlot, slept: Duration, edit memory: [u8]) -> Outcome {
   proved require @is_sound()
   claim @is_sound()
+  claim reports_host_errors(result, (old self).bytes_moved_for(task))
 
   match replace(edit @task(task).activity, :running) {
     :running => panic("only a blocked task is resumed")

@@ -43,6 +43,41 @@ spec fn Kernel.time_left_after(self, task: TaskSlot, slept: Duration) -> Duratio
   if @time_left_for(task) is some(time) { time - slept } else { none }
 }
 
+// If the host failed, the reply is its error's status and a count of the bytes that were moved. So
+// no part of the reply is left free to carry the number. `earlier` is what the call had moved
+// before.
+spec fn reports_host_errors(outcome: Outcome, earlier: Int) -> Bool {
+  (every Host.sleep(_, _) failed errno { reports(outcome, errno, earlier) })
+    and (every Host.open(_) failed errno { reports(outcome, errno, earlier) })
+    and (every Host.send(_, _) failed errno {
+      errno == host.would_block or reports(outcome, errno, earlier)
+    })
+    and every Host.receive(_, _) failed errno {
+      errno == host.would_block or reports(outcome, errno, earlier)
+    }
+}
+
+spec fn reports(outcome: Outcome, errno: host.Errno, earlier: Int) -> Bool {
+  outcome is :done(reply)
+    and reply.status == errno.status()
+    and reply.value == earlier + bytes_moved()
+}
+
+// However a transfer ends, its value is the count of its bytes. If it blocks, it keeps that count.
+spec fn Kernel.has_counted_bytes(self, task: TaskSlot, outcome: Outcome, earlier: Int) -> Bool {
+  count = if outcome is :done(reply) { Int(reply.value) } else { @bytes_moved_for(task) }
+  count == earlier + bytes_moved()
+}
+
+spec fn bytes_moved() -> Int {
+  Host.send.calls.sum(call => call.result else 0)
+    + Host.receive.calls.sum(call => call.result else 0)
+}
+
+spec fn Kernel.bytes_moved_for(self, task: TaskSlot) -> Int {
+  if @activity_of(task) is some(:transferring(transfer)) { transfer.moved } else { 0 }
+}
+
 spec fn is_error(outcome: Outcome) -> Bool {
   outcome is :done(reply) and reply.status.is_error() and reply.value == 0
 }

@@ -26,6 +26,8 @@ fn Kernel.transfer(edit self, task: TaskSlot, planned: Transfer, edit memory: [u
   proved require @is_sound() and @is_running(task) and @references_to(planned.stream) > 0
   claim every id: ObjectId { @spare_references(id) == (old self).spare_references(id) }
   claim @is_sound() and @keeps_other_tasks(old self, task)
+  claim reports_host_errors(result, planned.moved)
+    and @has_counted_bytes(task, result, planned.moved)
 
   var transfer = planned
   status = transfer.advance(edit memory) else {
@@ -59,6 +61,8 @@ fn Kernel.resume_transfer(
 ) -> Outcome {
   proved require @is_sound() and @is_running(task) and @spare_references(transfer.stream) > 0
   claim @is_sound() and @keeps_other_tasks(old self, task)
+  claim reports_host_errors(result, transfer.moved)
+    and @has_counted_bytes(task, result, transfer.moved)
 
   outcome = @transfer(task, transfer, edit memory)
   @drop_reference(transfer.stream)
@@ -78,12 +82,20 @@ fn Transfer.advance(edit self, edit memory: [u8]) -> Status? {
 }
 
 fn Transfer.move_bytes(edit self, edit bytes: [u8]) -> Status? fails host.Errno {
+  claim @moved == old @moved + bytes_moved()
+  claim every Host.send(_, _) failed errno { fails failure and failure == errno }
+  claim every Host.receive(_, _) failed errno { fails failure and failure == errno }
+
   match @direction {
     :reading => if not bytes.is_empty() {
-      @moved = Host.receive(@channel, edit bytes)
+      @moved += Host.receive(@channel, edit bytes)
       if @moved == 0 { return :end_of_stream }
     }
-    :writing => while @moved < bytes.size { @moved += Host.send(@channel, bytes[@moved..]) }
+    :writing => while @moved < bytes.size {
+      invariant @moved == old @moved + bytes_moved() and Host.send never failed _
+
+      @moved += Host.send(@channel, bytes[@moved..])
+    }
   }
 
   :ok

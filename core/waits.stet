@@ -40,6 +40,7 @@ fn Kernel.wait(edit self, task: TaskSlot, call: WaitCall) -> Outcome fails Statu
   }
 
   claim before.asked_to_sleep(task, call.timeout)
+  claim every Host.sleep(_, _) failed errno { fails status and status == errno.status() }
   claim if before.can_meet(call, task) or call.timeout == 0s { avoids_host() }
 
   @prepare_wait(task, call)
@@ -67,6 +68,7 @@ fn Kernel.resume_wait(edit self, task: TaskSlot, slept: Duration) -> Outcome fai
   }
 
   claim (old self).asked_to_sleep(task, (old self).time_left_after(task, slept))
+  claim every Host.sleep(_, _) failed errno { fails status and status == errno.status() }
 
   time_left = @task(task).wait.time_left.map(time => time - slept)
   if time_left is some(time) and time <= 0s {
@@ -90,6 +92,7 @@ fn Kernel.sleep_in_queues(edit self, task: TaskSlot, time_left: Duration?) -> Ou
   }
 
   claim (old self).asked_to_sleep(task, time_left)
+  claim every Host.sleep(_, _) failed errno { fails status and status == errno.status() }
 
   @task(task).wait.time_left = time_left
   until: Until = if time_left is some(time) { :elapsed(time) } else { :woken }
