@@ -15,10 +15,65 @@ spec fn Kernel.has_waited(
   if not before.is_valid_wait(call) {
     is_error(outcome) and @states == before.states
   } else if before.can_meet(call, task) {
-    @has_stored(call, task) and outcome is :done(reply) and @has_taken(before, task, reply)
+    @has_stored(call, task) and outcome is :done(reply) and @has_taken(before.states, task, reply)
   } else {
     @has_stored(call, task) and @states == before.states and @has_slept(task, call.timeout, outcome)
   }
+}
+
+// Setting an event always works. One that resets itself goes to at most one waiter.
+spec fn Kernel.has_set_event(self, before: Kernel, id: ObjectId, value: Int) -> Bool {
+  some(:event(reset, was_set)) = before.states.get(id) else return false
+  offered = before.states.with_item_at(id, :event(reset, true))
+  value == Int(was_set)
+    and if reset is :manual {
+      @has_offered_to_all(before, offered, id)
+    } else {
+      @has_offered_to_one(before, offered)
+    }
+}
+
+// At most one task was released, and it took just what it waited for from the `offered` states.
+// Those who still sleep took nothing.
+spec fn Kernel.has_offered_to_one(self, before: Kernel, offered: [State]) -> Bool {
+  (@states == offered or any task: TaskSlot { @has_released(before, task) })
+    and every task: TaskSlot {
+      if @has_released(before, task) {
+        @activity_of(task) is some(:released(reply))
+          and @has_taken(offered, task, reply)
+          and every other: TaskSlot { other == task or not @has_released(before, other) }
+      }
+    }
+}
+
+// The event is still set, and is what each wait for any reports. Other objects only went to waits
+// for all that were released.
+spec fn Kernel.has_offered_to_all(self, before: Kernel, offered: [State], id: ObjectId) -> Bool {
+  @states.size == offered.size
+    and @states.get(id) is some(:event(:manual, true))
+    and (every task: TaskSlot {
+      if @has_released(before, task) and @mode_of(task) != :all {
+        @activity_of(task) is some(:released(reply)) and @points_to_first(id, task, reply)
+      }
+    })
+    and every other, state in offered {
+      @states[other] == state or any task: TaskSlot {
+        @has_released(before, task)
+          and @mode_of(task) == :all
+          and any wanted in @wanted_by(task) { wanted == other }
+      }
+    }
+}
+
+spec fn Kernel.points_to_first(self, id: ObjectId, task: TaskSlot, reply: Reply) -> Bool {
+  wanted = @wanted_by(task)
+  reply.status is :ok
+    and wanted.get(Int(reply.value)) == id
+    and every earlier in 0..Int(reply.value) { wanted[earlier] != id }
+}
+
+spec fn Kernel.has_released(self, before: Kernel, task: TaskSlot) -> Bool {
+  before.is_waiting(task) and not @is_waiting(task)
 }
 
 // A wait times out just when it has no time left. An error here is the host's refusal to sleep.

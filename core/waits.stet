@@ -157,7 +157,7 @@ fn Kernel.try_to_take(edit self, task: TaskSlot) -> Reply? {
   claim states.only_uses_up(old @states, @states, task)
   claim if result is not none { @has_used_up_what_it_needed(old self, task) }
   claim if result is some(reply) {
-    @has_taken(old self, task, reply)
+    @has_taken(old @states, task, reply)
   } else {
     @states == old @states
   }
@@ -245,6 +245,8 @@ fn Kernel.leave_queues(edit self, task: TaskSlot) {
 fn Kernel.set_event(edit self, id: ObjectId) -> Bool fails Status {
   proved require @is_sound()
   claim @is_sound() and @only_releases(old self)
+  claim succeeds == ((old @states).get(id) is some(:event(_, _)))
+  claim if succeeds { @has_set_event(old self, id, Int(result)) }
 
   claim if (old @states).get(id) is some(:event(:automatic, _)) { Host.wake.calls.size <= 1 }
   claim if (old @objects).get(id) is some(object) and object.waiters.is_empty() { avoids_host() }
@@ -265,12 +267,13 @@ fn Kernel.release_first_waiter(edit self, id: ObjectId) {
   proved require @is_consistent() and @strands_nobody_without(id) and id < @states.size
   proved require @states[id] is not :event(:manual, _)
   claim @is_sound() and @only_releases(old self)
+  claim @has_offered_to_one(old self, old @states)
 
   var cursor = @objects[id].waiters.first
   while cursor is some(place) {
     invariant @is_consistent() and @only_releases(old self)
     invariant @strands_nobody_without(id)
-    invariant @states == old @states
+    invariant @states == old @states and @keeps_tasks(old self)
     invariant @has_served(id, cursor)
     invariant if cursor is some(next) { @waiters.is_in(next, id) }
 
@@ -289,12 +292,15 @@ fn Kernel.release_first_waiter(edit self, id: ObjectId) {
 
 fn Kernel.release_every_waiter(edit self, id: ObjectId) {
   proved require @is_consistent() and @strands_nobody_without(id) and id < @states.size
+  proved require @states[id] is :event(:manual, true)
   claim @is_sound() and @only_releases(old self)
+  claim @has_offered_to_all(old self, old @states, id)
 
   var cursor = @objects[id].waiters.first
   while cursor is some(place) {
     invariant @is_consistent() and @only_releases(old self)
     invariant @strands_nobody_without(id)
+    invariant @has_offered_to_all(old self, old @states, id)
     invariant @has_served(id, cursor)
     invariant if cursor is some(next) { @waiters.is_in(next, id) }
 
@@ -318,7 +324,7 @@ fn Kernel.try_to_release(edit self, task: TaskSlot) -> Bool {
   claim Host.wake.calls.size == Int(result)
   claim every Host.wake(woken) returned _ { @find_task(woken) == task }
   claim if result {
-    @activity_of(task) is some(:released(reply)) and @has_taken(old self, task, reply)
+    @activity_of(task) is some(:released(reply)) and @has_taken(old @states, task, reply)
   }
 
   reply = @try_to_take(task) else return false
@@ -401,11 +407,11 @@ spec fn Kernel.can_take(self, id: ObjectId, task: TaskSlot) -> Bool {
 }
 
 // Whether a task has taken just what its stored wait asks for, and the reply says so.
-spec fn Kernel.has_taken(self, before: Kernel, task: TaskSlot, reply: Reply) -> Bool {
+spec fn Kernel.has_taken(self, before: [State], task: TaskSlot, reply: Reply) -> Bool {
   if @mode_of(task) == :all {
-    states.took_every_one(before.states, @states, @wanted_by(task), task, reply)
+    states.took_every_one(before, @states, @wanted_by(task), task, reply)
   } else {
-    states.took_first_ready(before.states, @states, @wanted_by(task), task, reply)
+    states.took_first_ready(before, @states, @wanted_by(task), task, reply)
   }
 }
 
