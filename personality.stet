@@ -5,6 +5,7 @@
 
 pub module
 
+import ./core/calls
 import ./core/kernel { Kernel }
 import ./core/recorder { Recorder }
 import ./guest { Outcome }
@@ -13,7 +14,9 @@ import ./tracing { Cause, Translation }
 
 // One guest process, whose tasks share its handles.
 pub type Layer { kernel: Kernel, is_tracing: Bool = false, translations: List<Translation> = [] }
+  // Whatever calls are made, no task is left asleep when it could go on.
   claim @kernel.is_sound()
+  claim every pub method { @kernel.keeps_sleepers_lists(old @kernel) }
 
 // A mistake by the program that runs the tasks. The guest's own mistakes get a Status instead.
 pub type Misuse = no_such_task | task_is_blocked | task_is_running
@@ -35,6 +38,10 @@ pub fn Layer.start_task(edit self) -> TaskId { @kernel.start_task() }
 // Ends a task, even one that's blocked, and abandons its locks. If it's asleep, the host is told to
 // wake it, and resuming it then returns `:ended`.
 pub fn Layer.end_task(edit self, task: TaskId) fails Misuse uses Host {
+  claim if (old @kernel).find_task(task) is some(slot) {
+    succeeds and @kernel.only_releases_others(old @kernel, slot)
+  }
+
   slot = @kernel.find_task(task) else fail :no_such_task
   if not @is_tracing { return @kernel.end_task(slot) }
 
@@ -46,6 +53,16 @@ pub fn Layer.end_task(edit self, task: TaskId) fails Misuse uses Host {
 // Carries out one of a task's calls. `memory` is the guest's, which only reads and writes use.
 pub fn Layer.call(edit self, task: TaskId, packet: [u8], edit memory: [u8]) -> Outcome fails Misuse
     uses Host {
+  spec before = old @kernel
+
+  claim succeeds == (before.find_task(task) is some(slot) and before.is_running(slot))
+  claim if fails { identical(@kernel, before) }
+  claim if succeeds and before.find_task(task) is some(slot) and calls.decode(packet) returns call {
+    @kernel.has_carried_out(before, slot, call, result)
+  }
+
+  claim if succeeds and calls.decode(packet) fails _ { @kernel.has_refused(before, result) }
+
   slot = @kernel.find_task(task) else fail :no_such_task
   if @kernel.is_blocked(slot) { fail :task_is_blocked }
   if not @is_tracing { return @kernel.call(slot, packet, edit memory) }
@@ -61,6 +78,14 @@ pub fn Layer.call(edit self, task: TaskId, packet: [u8], edit memory: [u8]) -> O
 pub fn Layer.resume(edit self, task: TaskId, slept: Duration, edit memory: [u8]) -> Outcome
     fails Misuse uses Host {
   require slept >= 0s
+  spec before = old @kernel
+
+  claim fails == (before.find_task(task) is some(slot) and before.is_running(slot))
+  claim if succeeds and before.find_task(task) is some(slot) {
+    @kernel.has_resumed(before, slot, slept, result)
+  } else {
+    identical(@kernel, before)
+  }
 
   slot = @kernel.find_task(task) else return :ended
   if not @kernel.is_blocked(slot) { fail :task_is_running }

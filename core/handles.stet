@@ -14,7 +14,7 @@ type Object {
 fn Kernel.create(edit self, state: State) -> ObjectId {
   proved require @is_well_formed()
   claim @is_well_formed() and @keeps_tasks(old self)
-  claim not @vacant_objects.has(result)
+  claim not @vacant_objects.has(result) and @keeps_objects_in_use(old self)
   claim if (old self).is_sound() { @is_sound() }
 
   // The object that it replaces has no handle, no waiter and no transfer.

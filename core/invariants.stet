@@ -141,6 +141,10 @@ spec fn Kernel.only_releases(self, before: Kernel) -> Bool {
   every task: TaskSlot { @keeps_or_releases(before, task) }
 }
 
+pub spec fn Kernel.only_releases_others(self, before: Kernel, task: TaskSlot) -> Bool {
+  every other: TaskSlot { other == task or @keeps_or_releases(before, other) }
+}
+
 spec fn Kernel.keeps_or_releases(self, before: Kernel, task: TaskSlot) -> Bool {
   @keeps_wait(before, task)
     and (@activity_of(task) == before.activity_of(task)
@@ -157,6 +161,21 @@ spec fn Kernel.keeps_wait(self, before: Kernel, task: TaskSlot) -> Bool {
   @mode_of(task) == before.mode_of(task)
     and identical(@wanted_by(task), before.wanted_by(task))
     and @time_left_for(task) == before.time_left_for(task)
+}
+
+// Each task that's still asleep is waiting for the same objects, in the same order.
+pub spec fn Kernel.keeps_sleepers_lists(self, before: Kernel) -> Bool {
+  every task: TaskSlot {
+    if before.is_waiting(task) and @is_waiting(task) {
+      @mode_of(task) == before.mode_of(task) and identical(@wanted_by(task), before.wanted_by(task))
+    }
+  }
+}
+
+spec fn Kernel.keeps_objects_in_use(self, before: Kernel) -> Bool {
+  every id: ObjectId {
+    if before.references_to(id) > 0 { @states.get(id) == before.states.get(id) }
+  }
 }
 
 spec fn Kernel.keeps_references(self, before: Kernel) -> Bool {

@@ -44,7 +44,7 @@ pub fn Kernel.new() -> Kernel {
 
 pub fn Kernel.start_task(edit self) -> TaskId {
   proved require @is_sound()
-  claim @is_sound()
+  claim @is_sound() and @keeps_sleepers_lists(old self)
 
   TaskId(@tasks.insert(Task {}))
 }
@@ -52,6 +52,7 @@ pub fn Kernel.start_task(edit self) -> TaskId {
 pub fn Kernel.end_task(edit self, task: TaskSlot) {
   proved require @is_sound()
   claim @is_sound()
+  claim @activity_of(task) is none and @only_releases_others(old self, task)
 
   match replace(edit @task(task).activity, :running) {
     :running | :released(_) => {}
@@ -84,6 +85,8 @@ fn Kernel.task(self, task: TaskSlot) -> edit Task { @tasks.at(u32(task)) }
 pub fn Kernel.call(edit self, task: TaskSlot, packet: [u8], edit memory: [u8]) -> Outcome {
   proved require @is_sound() and @is_running(task)
   claim @is_sound()
+  claim if calls.decode(packet) returns call { @has_carried_out(old self, task, call, result) }
+  claim if calls.decode(packet) fails _ { @has_refused(old self, result) }
   claim reports_host_errors(result, 0)
 
   @execute(task, calls.decode(packet), edit memory) catch status { :done(Reply { status }) }
@@ -93,6 +96,10 @@ fn Kernel.execute(edit self, task: TaskSlot, call: Call, edit memory: [u8]) -> O
     fails Status {
   proved require @is_sound() and @is_running(task)
   claim @is_sound()
+  claim if succeeds { @has_carried_out(old self, task, call, result) }
+  claim if fails status {
+    @has_carried_out(old self, task, call, :done(Reply { status }))
+  }
 
   claim if call is :duplicate(_) | :create_event(_, _) | :reset_event(_) | :create_lock(_) {
     avoids_host()
@@ -130,7 +137,8 @@ fn Kernel.execute(edit self, task: TaskSlot, call: Call, edit memory: [u8]) -> O
 // Goes on with a blocked task's call, now that the host has ended its sleep.
 pub fn Kernel.resume(edit self, task: TaskSlot, slept: Duration, edit memory: [u8]) -> Outcome {
   proved require @is_sound()
-  claim @is_sound()
+  claim @is_sound() and @keeps_sleepers_lists(old self)
+  claim @has_resumed(old self, task, slept, result)
   claim reports_host_errors(result, (old self).bytes_moved_for(task))
 
   match replace(edit @task(task).activity, :running) {

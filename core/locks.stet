@@ -5,7 +5,7 @@ part of kernel
 fn Kernel.create_lock(edit self, task: TaskSlot, is_held: Bool) -> ObjectId {
   proved require @is_well_formed()
   claim @is_well_formed() and @keeps_tasks(old self)
-  claim not @vacant_objects.has(result)
+  claim not @vacant_objects.has(result) and @keeps_objects_in_use(old self)
   claim if (old self).is_sound() { @is_sound() }
 
   if not is_held { return @create(:free_lock) }
@@ -18,6 +18,9 @@ fn Kernel.create_lock(edit self, task: TaskSlot, is_held: Bool) -> ObjectId {
 fn Kernel.release_lock(edit self, task: TaskSlot, id: ObjectId) -> Int fails Status {
   proved require @is_sound() and @is_running(task)
   claim @is_sound() and @only_releases(old self)
+  claim succeeds == (old self).owns(task, id)
+  claim if succeeds { @has_released_lock(old self, id, result) }
+  claim if fails status { @has_refused(old self, :done(Reply { status })) }
 
   claim if (old @objects).get(id) is some(object) and object.waiters.is_empty() { avoids_host() }
 

@@ -3,6 +3,79 @@
 
 part of kernel
 
+pub spec fn Kernel.has_carried_out(
+  self,
+  before: Kernel,
+  task: TaskSlot,
+  call: Call,
+  outcome: Outcome,
+) -> Bool {
+  @has_left_task(task, outcome) and @only_releases_others(before, task) and match call {
+    :exit => outcome is :ended
+    :wait(wait) => @keeps_other_tasks(before, task)
+      and identical(@handles, before.handles)
+      and @has_waited(before, task, wait, outcome)
+    :set_event(handle) => if before.object_named(handle) is some(id) and before.is_event(id) {
+      outcome is :done(reply)
+        and reply.status is :ok
+        and @has_set_event(before, id, Int(reply.value))
+    } else {
+      @has_refused(before, outcome)
+    }
+    :reset_event(handle) => if before.object_named(handle) is some(id) and before.is_event(id) {
+      outcome is :done(reply)
+        and reply.status is :ok
+        and @has_reset_event(before, id, Int(reply.value))
+    } else {
+      @has_refused(before, outcome)
+    }
+    :release_lock(handle) => if before.object_named(handle) is some(id) and before.owns(task, id) {
+      outcome is :done(reply)
+        and reply.status is :ok
+        and @has_released_lock(before, id, Int(reply.value))
+    } else {
+      @has_refused(before, outcome)
+    }
+    :close(_)
+      | :duplicate(_)
+      | :create_event(_, _)
+      | :create_lock(_)
+      | :open_stream(_, _)
+      | :read_stream(_, _)
+      | :write_stream(_, _) => @keeps_other_tasks(before, task) and @keeps_objects_in_use(before)
+  }
+}
+
+// Resuming a task gives it the reply that it was released with, or else goes on with its wait.
+pub spec fn Kernel.has_resumed(
+  self,
+  before: Kernel,
+  task: TaskSlot,
+  slept: Duration,
+  outcome: Outcome,
+) -> Bool {
+  @has_left_task(task, outcome)
+    and @keeps_other_tasks(before, task)
+    and @states == before.states
+    and (if before.activity_of(task) is some(:released(reply)) { outcome == :done(reply) })
+    and if before.is_waiting(task) {
+      @has_slept(task, before.time_left_after(task, slept), outcome)
+    }
+}
+
+pub spec fn Kernel.has_refused(self, before: Kernel, outcome: Outcome) -> Bool {
+  is_error(outcome) and @states == before.states and @keeps_tasks(before)
+}
+
+// The outcome says truly what became of the task.
+spec fn Kernel.has_left_task(self, task: TaskSlot, outcome: Outcome) -> Bool {
+  match outcome {
+    :done(_) => @is_running(task)
+    :blocked => @activity_of(task) is some(:waiting | :transferring(_))
+    :ended => @activity_of(task) is none
+  }
+}
+
 // A wait is refused just when it's invalid. Otherwise it takes its objects if it can, and if it
 // can't, it takes nothing, and times out or sleeps with its list and its whole timeout.
 spec fn Kernel.has_waited(
@@ -30,6 +103,25 @@ spec fn Kernel.has_set_event(self, before: Kernel, id: ObjectId, value: Int) -> 
       @has_offered_to_all(before, offered, id)
     } else {
       @has_offered_to_one(before, offered)
+    }
+}
+
+spec fn Kernel.has_reset_event(self, before: Kernel, id: ObjectId, value: Int) -> Bool {
+  before.states.get(id) is some(:event(reset, was_set))
+    and value == Int(was_set)
+    and @states == before.states.with_item_at(id, :event(reset, false))
+    and @keeps_tasks(before)
+}
+
+// Only the last release frees a lock, and then it goes to at most one waiter.
+spec fn Kernel.has_released_lock(self, before: Kernel, id: ObjectId, holds: Int) -> Bool {
+  before.states.get(id) is some(:held_lock(owner, depth))
+    and holds == depth - 1
+    and if depth == 1 {
+      @has_offered_to_one(before, before.states.with_item_at(id, :free_lock))
+    } else {
+      @states == before.states.with_item_at(id, :held_lock(owner, depth - 1))
+        and @keeps_tasks(before)
     }
 }
 

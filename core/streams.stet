@@ -26,6 +26,7 @@ fn Kernel.transfer(edit self, task: TaskSlot, planned: Transfer, edit memory: [u
   proved require @is_sound() and @is_running(task) and @references_to(planned.stream) > 0
   claim every id: ObjectId { @spare_references(id) == (old self).spare_references(id) }
   claim @is_sound() and @keeps_other_tasks(old self, task)
+  claim @has_left_task(task, result)
   claim reports_host_errors(result, planned.moved)
     and @has_counted_bytes(task, result, planned.moved)
 
@@ -61,6 +62,7 @@ fn Kernel.resume_transfer(
 ) -> Outcome {
   proved require @is_sound() and @is_running(task) and @spare_references(transfer.stream) > 0
   claim @is_sound() and @keeps_other_tasks(old self, task)
+  claim @has_left_task(task, result)
   claim reports_host_errors(result, transfer.moved)
     and @has_counted_bytes(task, result, transfer.moved)
 

@@ -16,7 +16,9 @@ type Wait {
 
 fn Kernel.wait(edit self, task: TaskSlot, call: WaitCall) -> Outcome fails Status {
   proved require @is_sound() and @is_running(task)
-  claim @is_sound()
+  claim @is_sound() and @keeps_other_tasks(old self, task)
+  claim if succeeds { @has_left_task(task, result) }
+  claim if fails status { status.is_error() and @is_running(task) }
 
   spec before = old self
   spec has_taken = succeeds and result is :done(reply) and reply.status is not :timed_out
@@ -60,6 +62,7 @@ fn Kernel.resume_wait(edit self, task: TaskSlot, slept: Duration) -> Outcome fai
   proved require @is_sound_apart_from(task) and @is_running(task)
   proved require @has_valid_list(task) and @is_queued(task) and not @can_go_on(task)
   claim @is_sound() and @keeps_other_tasks(old self, task)
+  claim if succeeds { @has_left_task(task, result) } else { @is_running(task) }
   claim @mode_of(task) == (old self).mode_of(task)
   claim identical(@wanted_by(task), (old self).wanted_by(task))
   claim if fails status { status.is_error() and Host.sleep failed _ }
@@ -245,8 +248,9 @@ fn Kernel.leave_queues(edit self, task: TaskSlot) {
 fn Kernel.set_event(edit self, id: ObjectId) -> Bool fails Status {
   proved require @is_sound()
   claim @is_sound() and @only_releases(old self)
-  claim succeeds == ((old @states).get(id) is some(:event(_, _)))
+  claim succeeds == (old self).is_event(id)
   claim if succeeds { @has_set_event(old self, id, Int(result)) }
+  claim if fails status { @has_refused(old self, :done(Reply { status })) }
 
   claim if (old @states).get(id) is some(:event(:automatic, _)) { Host.wake.calls.size <= 1 }
   claim if (old @objects).get(id) is some(object) and object.waiters.is_empty() { avoids_host() }
@@ -358,6 +362,12 @@ spec fn Kernel.is_valid_wait(self, call: WaitCall) -> Bool {
 }
 
 spec fn Kernel.object_named(self, handle: Handle) -> ObjectId? { @handles.get(u64(handle)) }
+
+spec fn Kernel.is_event(self, id: ObjectId) -> Bool { @states.get(id) is some(:event(_, _)) }
+
+spec fn Kernel.owns(self, task: TaskSlot, id: ObjectId) -> Bool {
+  @states.get(id) is some(:held_lock(owner, _)) and owner == task
+}
 
 // Whether a task's stored wait is the one in the call, with each handle resolved.
 spec fn Kernel.has_stored(self, call: WaitCall, task: TaskSlot) -> Bool {
