@@ -42,6 +42,9 @@ pub fn Layer.end_task(edit self, task: TaskId) fails Misuse uses Host {
     succeeds and @kernel.only_releases_others(old @kernel, slot)
   }
 
+  claim never uses Host except [Kernel.end_task]
+  claim Kernel.end_task.calls.size == Int(succeeds)
+
   slot = @kernel.find_task(task) else fail :no_such_task
   if not @is_tracing { return @kernel.end_task(slot) }
 
@@ -62,6 +65,15 @@ pub fn Layer.call(edit self, task: TaskId, packet: [u8], edit memory: [u8]) -> O
   }
 
   claim if succeeds and calls.decode(packet) fails _ { @kernel.has_refused(before, result) }
+
+  // So what Kernel.call claims of the host holds here too. Recorder changes nothing on the way.
+  claim never uses Host except [Kernel.call]
+  claim Kernel.call.calls.size <= 1
+  claim before Kernel.call(_, slot, passed, _) {
+    (old @kernel).find_task(task) == slot and passed == packet
+  }
+
+  claim if succeeds { Kernel.call returned result }
 
   slot = @kernel.find_task(task) else fail :no_such_task
   if @kernel.is_blocked(slot) { fail :task_is_blocked }
@@ -85,6 +97,12 @@ pub fn Layer.resume(edit self, task: TaskId, slept: Duration, edit memory: [u8])
     @kernel.has_resumed(before, slot, slept, result)
   } else {
     identical(@kernel, before)
+  }
+
+  claim never uses Host except [Kernel.resume]
+  claim Kernel.resume.calls.size == Int(succeeds and before.find_task(task) is not none)
+  claim every Kernel.resume(_, slot, time, _) returned outcome {
+    before.find_task(task) == slot and time == slept and succeeds and result == outcome
   }
 
   slot = @kernel.find_task(task) else return :ended

@@ -53,6 +53,7 @@ pub fn Kernel.end_task(edit self, task: TaskSlot) {
   proved require @is_sound()
   claim @is_sound()
   claim @activity_of(task) is none and @only_releases_others(old self, task)
+  claim @has_woken_the_released(old self)
 
   match replace(edit @task(task).activity, :running) {
     :running | :released(_) => {}
@@ -87,7 +88,30 @@ pub fn Kernel.call(edit self, task: TaskSlot, packet: [u8], edit memory: [u8]) -
   claim @is_sound()
   claim if calls.decode(packet) returns call { @has_carried_out(old self, task, call, result) }
   claim if calls.decode(packet) fails _ { @has_refused(old self, result) }
+  claim if calls.decode(packet) returns call and not @needed_host(old self, task, call) {
+    avoids_host()
+  }
+
+  claim if calls.decode(packet) fails _ { avoids_host() }
+  claim if calls.decode(packet) returns call
+      and call is :set_event(handle)
+      and (old self).object_named(handle) is some(id)
+      and (old @states).get(id) is some(:event(:automatic, _)) {
+    Host.wake.calls.size <= 1
+  }
+
+  claim if calls.decode(packet) returns call
+      and call is :wait(wait)
+      and (old self).is_valid_wait(wait) {
+    (old self).asked_to_sleep(task, wait.timeout) and is_error(result) == (Host.sleep failed _)
+  }
+
+  claim (result is :blocked) == (Host.sleep returned _)
+  claim @has_woken_the_released(old self)
   claim reports_host_errors(result, 0)
+  claim if calls.decode(packet) returns call and call is :read_stream(_, _) | :write_stream(_, _) {
+    @has_counted_bytes(task, result, 0)
+  }
 
   @execute(task, calls.decode(packet), edit memory) catch status { :done(Reply { status }) }
 }
@@ -101,9 +125,9 @@ fn Kernel.execute(edit self, task: TaskSlot, call: Call, edit memory: [u8]) -> O
     @has_carried_out(old self, task, call, :done(Reply { status }))
   }
 
-  claim if call is :duplicate(_) | :create_event(_, _) | :reset_event(_) | :create_lock(_) {
-    avoids_host()
-  }
+  claim @needed_host(old self, task, call) or avoids_host()
+
+  claim @has_woken_the_released(old self)
 
   value: u64 = match call {
     :exit => {
@@ -139,7 +163,16 @@ pub fn Kernel.resume(edit self, task: TaskSlot, slept: Duration, edit memory: [u
   proved require @is_sound()
   claim @is_sound() and @keeps_sleepers_lists(old self)
   claim @has_resumed(old self, task, slept, result)
+  claim if (old self).is_waiting(task) {
+    (old self).asked_to_sleep(task, (old self).time_left_after(task, slept))
+      and is_error(result) == (Host.sleep failed _)
+  }
+
+  claim (result is :blocked) == (Host.sleep returned _)
   claim reports_host_errors(result, (old self).bytes_moved_for(task))
+  claim if (old self).activity_of(task) is some(:transferring(transfer)) {
+    @has_counted_bytes(task, result, transfer.moved)
+  }
 
   match replace(edit @task(task).activity, :running) {
     :running => panic("only a blocked task is resumed")

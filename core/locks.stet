@@ -18,6 +18,8 @@ fn Kernel.create_lock(edit self, task: TaskSlot, is_held: Bool) -> ObjectId {
 fn Kernel.release_lock(edit self, task: TaskSlot, id: ObjectId) -> Int fails Status {
   proved require @is_sound() and @is_running(task)
   claim @is_sound() and @only_releases(old self)
+  claim @has_woken_the_released(old self)
+  claim @has_released_anyone(old self) or avoids_host()
   claim succeeds == (old self).owns(task, id)
   claim if succeeds { @has_released_lock(old self, id, result) }
   claim if fails status { @has_refused(old self, :done(Reply { status })) }
@@ -38,8 +40,10 @@ fn Kernel.release_lock(edit self, task: TaskSlot, id: ObjectId) -> Int fails Sta
 fn Kernel.abandon_locks(edit self, task: TaskSlot) {
   proved require @is_sound()
   claim @is_sound() and @only_releases(old self)
+  claim @has_woken_the_released(old self)
 
   while @task(task).held_locks.first is some(place) {
+    invariant @has_woken_the_released(old self)
     invariant @is_sound() and @only_releases(old self)
 
     id = @held_locks.item(place)

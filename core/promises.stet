@@ -128,14 +128,13 @@ spec fn Kernel.has_released_lock(self, before: Kernel, id: ObjectId, holds: Int)
 // At most one task was released, and it took just what it waited for from the `offered` states.
 // Those who still sleep took nothing.
 spec fn Kernel.has_offered_to_one(self, before: Kernel, offered: [State]) -> Bool {
-  (@states == offered or any task: TaskSlot { @has_released(before, task) })
-    and every task: TaskSlot {
-      if @has_released(before, task) {
-        @activity_of(task) is some(:released(reply))
-          and @has_taken(offered, task, reply)
-          and every other: TaskSlot { other == task or not @has_released(before, other) }
-      }
+  (@states == offered or @has_released_anyone(before)) and every task: TaskSlot {
+    if @has_released(before, task) {
+      @activity_of(task) is some(:released(reply))
+        and @has_taken(offered, task, reply)
+        and every other: TaskSlot { other == task or not @has_released(before, other) }
     }
+  }
 }
 
 // The event is still set, and is what each wait for any reports. Other objects only went to waits
@@ -175,6 +174,30 @@ spec fn Kernel.has_slept(self, task: TaskSlot, time_left: Duration?, outcome: Ou
   } else {
     is_error(outcome)
       or (outcome is :blocked and @is_waiting(task) and @time_left_for(task) == time_left)
+  }
+}
+
+// Whether a call had a reason to use the host. An exit or a close is taken to have one.
+spec fn Kernel.needed_host(self, before: Kernel, task: TaskSlot, call: Call) -> Bool {
+  match call {
+    :duplicate(_) | :create_event(_, _) | :reset_event(_) | :create_lock(_) => false
+    :wait(wait) =>
+      before.is_valid_wait(wait) and not before.can_meet(wait, task) and wait.timeout != 0s
+    :set_event(_) | :release_lock(_) => @has_released_anyone(before)
+    :exit | :close(_) | :open_stream(_, _) | :read_stream(_, _) | :write_stream(_, _) => true
+  }
+}
+
+spec fn Kernel.has_released_anyone(self, before: Kernel) -> Bool {
+  any task: TaskSlot { @has_released(before, task) }
+}
+
+// The host has been told to wake each task that was released.
+spec fn Kernel.has_woken_the_released(self, before: Kernel) -> Bool {
+  every task: TaskSlot {
+    if before.is_waiting(task) and @activity_of(task) is some(:released(_)) {
+      any Host.wake(woken) returned _ { slots.index_of(u64(woken)) == u32(task) }
+    }
   }
 }
 

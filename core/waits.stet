@@ -43,7 +43,9 @@ fn Kernel.wait(edit self, task: TaskSlot, call: WaitCall) -> Outcome fails Statu
 
   claim before.asked_to_sleep(task, call.timeout)
   claim every Host.sleep(_, _) failed errno { fails status and status == errno.status() }
-  claim if before.can_meet(call, task) or call.timeout == 0s { avoids_host() }
+  claim if not before.is_valid_wait(call) or before.can_meet(call, task) or call.timeout == 0s {
+    avoids_host()
+  }
 
   @prepare_wait(task, call)
   prove every position in 0..call.count() {
@@ -248,6 +250,8 @@ fn Kernel.leave_queues(edit self, task: TaskSlot) {
 fn Kernel.set_event(edit self, id: ObjectId) -> Bool fails Status {
   proved require @is_sound()
   claim @is_sound() and @only_releases(old self)
+  claim @has_woken_the_released(old self)
+  claim @has_released_anyone(old self) or avoids_host()
   claim succeeds == (old self).is_event(id)
   claim if succeeds { @has_set_event(old self, id, Int(result)) }
   claim if fails status { @has_refused(old self, :done(Reply { status })) }
@@ -271,10 +275,14 @@ fn Kernel.release_first_waiter(edit self, id: ObjectId) {
   proved require @is_consistent() and @strands_nobody_without(id) and id < @states.size
   proved require @states[id] is not :event(:manual, _)
   claim @is_sound() and @only_releases(old self)
+  claim @has_woken_the_released(old self)
+  claim Host.wake.calls.size <= 1
+  claim @has_released_anyone(old self) or avoids_host()
   claim @has_offered_to_one(old self, old @states)
 
   var cursor = @objects[id].waiters.first
   while cursor is some(place) {
+    invariant avoids_host()
     invariant @is_consistent() and @only_releases(old self)
     invariant @strands_nobody_without(id)
     invariant @states == old @states and @keeps_tasks(old self)
@@ -298,10 +306,14 @@ fn Kernel.release_every_waiter(edit self, id: ObjectId) {
   proved require @is_consistent() and @strands_nobody_without(id) and id < @states.size
   proved require @states[id] is :event(:manual, true)
   claim @is_sound() and @only_releases(old self)
+  claim @has_woken_the_released(old self)
+  claim @has_released_anyone(old self) or avoids_host()
   claim @has_offered_to_all(old self, old @states, id)
 
   var cursor = @objects[id].waiters.first
   while cursor is some(place) {
+    invariant @has_released_anyone(old self) or avoids_host()
+    invariant @has_woken_the_released(old self)
     invariant @is_consistent() and @only_releases(old self)
     invariant @strands_nobody_without(id)
     invariant @has_offered_to_all(old self, old @states, id)
@@ -317,6 +329,7 @@ fn Kernel.release_every_waiter(edit self, id: ObjectId) {
 fn Kernel.try_to_release(edit self, task: TaskSlot) -> Bool {
   proved require @is_consistent() and @is_waiting(task)
   claim @is_consistent() and @only_releases(old self)
+  claim @has_woken_the_released(old self)
   claim if result { @keeps_other_tasks(old self, task) } else { @keeps_tasks(old self) }
   claim @keeps_others_in_line(old self, task)
   claim result == (old self).can_go_on(task) and result != @is_waiting(task)
@@ -326,6 +339,7 @@ fn Kernel.try_to_release(edit self, task: TaskSlot) -> Bool {
   // A task that stays asleep consumes nothing, and one that's released is woken.
   claim result or @states == old @states
   claim Host.wake.calls.size == Int(result)
+  claim result or avoids_host()
   claim every Host.wake(woken) returned _ { @find_task(woken) == task }
   claim if result {
     @activity_of(task) is some(:released(reply)) and @has_taken(old @states, task, reply)
