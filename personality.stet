@@ -58,6 +58,7 @@ pub fn Layer.call(edit self, task: TaskId, packet: [u8], edit memory: [u8]) -> O
     uses Host {
   spec before = old @kernel
 
+  // A running task's packet is always answered as core/promises.stet says, traced or not.
   claim succeeds == (before.find_task(task) is some(slot) and before.is_running(slot))
   claim if fails { identical(@kernel, before) }
   claim if succeeds and before.find_task(task) is some(slot) and calls.decode(packet) returns call {
@@ -66,7 +67,8 @@ pub fn Layer.call(edit self, task: TaskId, packet: [u8], edit memory: [u8]) -> O
 
   claim if succeeds and calls.decode(packet) fails _ { @kernel.has_refused(before, result) }
 
-  // So what Kernel.call claims of the host holds here too. Recorder changes nothing on the way.
+  // The rules for using the host are claims on Kernel.call, since a claim here couldn't see past
+  // the Recorder. These say that it's the only way to the host, and that its outcome is ours.
   claim never uses Host except [Kernel.call]
   claim Kernel.call.calls.size <= 1
   claim before Kernel.call(_, slot, passed, _) {

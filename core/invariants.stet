@@ -1,5 +1,8 @@
-// What's true of the kernel between calls, and the terms that its claims are written in. None of
-// this is compiled.
+// What's true of the kernel between calls, whatever they were. None of this is compiled.
+//
+// Why nobody is stranded: a sleeper stands in the queue of each object that it wants, and its
+// reference keeps that object from being reused. A call makes one object ready at a time, and then
+// walks that object's queue until it's used up or everyone has been tried.
 
 part of kernel
 
@@ -100,98 +103,6 @@ spec fn Kernel.is_queued(self, task: TaskSlot) -> Bool {
 
 spec fn Kernel.stands_at(self, task: TaskSlot, id: ObjectId, place: Place) -> Bool {
   @waiters.entry(place) is some(entry) and entry.item == task and entry.queue == id
-}
-
-// Each of these gives a part of a task, or nothing if the slot is vacant.
-
-pub spec fn Kernel.is_running(self, task: TaskSlot) -> Bool { @activity_of(task) is some(:running) }
-
-spec fn Kernel.is_waiting(self, task: TaskSlot) -> Bool { @activity_of(task) is some(:waiting) }
-
-spec fn Kernel.activity_of(self, task: TaskSlot) -> Activity? {
-  @tasks.value_at(u32(task))?.activity
-}
-
-spec fn Kernel.mode_of(self, task: TaskSlot) -> Mode? { @tasks.value_at(u32(task))?.wait.mode }
-
-spec fn Kernel.wanted_by(self, task: TaskSlot) -> [ObjectId] {
-  if @tasks.value_at(u32(task)) is some(found) { found.wait.wanted } else { [] }
-}
-
-spec fn Kernel.time_left_for(self, task: TaskSlot) -> Duration? {
-  if @tasks.value_at(u32(task)) is some(found) { found.wait.time_left } else { none }
-}
-
-spec fn Kernel.places_of(self, task: TaskSlot) -> [(ObjectId, Place)] {
-  if @tasks.value_at(u32(task)) is some(found) { found.wait.places } else { [] }
-}
-
-// These say what a step has left alone.
-
-spec fn Kernel.keeps_tasks(self, before: Kernel) -> Bool {
-  every task: TaskSlot { @keeps_task(before, task) }
-}
-
-spec fn Kernel.keeps_other_tasks(self, before: Kernel, task: TaskSlot) -> Bool {
-  every other: TaskSlot { other == task or @keeps_task(before, other) }
-}
-
-// All that has happened to any task is that it may have been released from its wait.
-spec fn Kernel.only_releases(self, before: Kernel) -> Bool {
-  every task: TaskSlot { @keeps_or_releases(before, task) }
-}
-
-pub spec fn Kernel.only_releases_others(self, before: Kernel, task: TaskSlot) -> Bool {
-  every other: TaskSlot { other == task or @keeps_or_releases(before, other) }
-}
-
-spec fn Kernel.keeps_or_releases(self, before: Kernel, task: TaskSlot) -> Bool {
-  @keeps_wait(before, task)
-    and (@activity_of(task) == before.activity_of(task)
-      or (before.is_waiting(task) and @activity_of(task) is some(:released(_))))
-}
-
-spec fn Kernel.keeps_task(self, before: Kernel, task: TaskSlot) -> Bool {
-  @activity_of(task) == before.activity_of(task)
-    and identical(@places_of(task), before.places_of(task))
-    and @keeps_wait(before, task)
-}
-
-spec fn Kernel.keeps_wait(self, before: Kernel, task: TaskSlot) -> Bool {
-  @mode_of(task) == before.mode_of(task)
-    and identical(@wanted_by(task), before.wanted_by(task))
-    and @time_left_for(task) == before.time_left_for(task)
-}
-
-// Each task that's still asleep is waiting for the same objects, in the same order.
-pub spec fn Kernel.keeps_sleepers_lists(self, before: Kernel) -> Bool {
-  every task: TaskSlot {
-    if before.is_waiting(task) and @is_waiting(task) {
-      @mode_of(task) == before.mode_of(task) and identical(@wanted_by(task), before.wanted_by(task))
-    }
-  }
-}
-
-spec fn Kernel.keeps_objects_in_use(self, before: Kernel) -> Bool {
-  every id: ObjectId {
-    if before.references_to(id) > 0 { @states.get(id) == before.states.get(id) }
-  }
-}
-
-spec fn Kernel.keeps_references(self, before: Kernel) -> Bool {
-  every id: ObjectId {
-    @references_to(id) == before.references_to(id) and @transfers_on(id) == before.transfers_on(id)
-  }
-}
-
-// The queues are as they were, except that one task may have left some.
-spec fn Kernel.keeps_others_in_line(self, before: Kernel, task: TaskSlot) -> Bool {
-  every place: Place {
-    identical(@waiters.entry(place), before.waiters.entry(place))
-      or (@waiters.entry(place) is none
-        and before.waiters.entry(place) is some(entry)
-        and entry.item == task)
-  }
 }
 
 // A change to one object's state can only help the tasks that were held up by that object.

@@ -1,7 +1,7 @@
 // The guest's kernel, rebuilt on the host's. Events, locks and their queues all live here, so the
 // host is only needed to stop and start tasks.
 
-part handles, invariants, locks, promises, streams, waits
+part handles, invariants, locks, promises, streams, terms, waits
 
 import ../guest { Handle, Outcome, Reply, Status }
 import ../host { Channel, Host, TaskId, Until }
@@ -88,11 +88,15 @@ pub fn Kernel.call(edit self, task: TaskSlot, packet: [u8], edit memory: [u8]) -
   claim @is_sound()
   claim if calls.decode(packet) returns call { @has_carried_out(old self, task, call, result) }
   claim if calls.decode(packet) fails _ { @has_refused(old self, result) }
+
+  // The host is only used where it's needed.
   claim if calls.decode(packet) returns call and not @needed_host(old self, task, call) {
     avoids_host()
   }
 
   claim if calls.decode(packet) fails _ { avoids_host() }
+
+  // Setting a self-resetting event wakes at most one task.
   claim if calls.decode(packet) returns call
       and call is :set_event(handle)
       and (old self).object_named(handle) is some(id)
@@ -100,14 +104,18 @@ pub fn Kernel.call(edit self, task: TaskSlot, packet: [u8], edit memory: [u8]) -
     Host.wake.calls.size <= 1
   }
 
+  // A valid wait only fails if the host won't let it sleep.
   claim if calls.decode(packet) returns call
       and call is :wait(wait)
       and (old self).is_valid_wait(wait) {
     (old self).asked_to_sleep(task, wait.timeout) and is_error(result) == (Host.sleep failed _)
   }
 
+  // The host and the kernel agree on who is asleep.
   claim (result is :blocked) == (Host.sleep returned _)
   claim @has_woken_the_released(old self)
+
+  // The host's error numbers never reach the guest.
   claim reports_host_errors(result, 0)
   claim if calls.decode(packet) returns call and call is :read_stream(_, _) | :write_stream(_, _) {
     @has_counted_bytes(task, result, 0)
@@ -126,7 +134,6 @@ fn Kernel.execute(edit self, task: TaskSlot, call: Call, edit memory: [u8]) -> O
   }
 
   claim @needed_host(old self, task, call) or avoids_host()
-
   claim @has_woken_the_released(old self)
 
   value: u64 = match call {
@@ -199,13 +206,4 @@ fn Kernel.block(edit self, task: TaskSlot, activity: Activity, until: Until) fai
 
   Host.sleep(@id_of(task), until) catch errno { fail errno.status() }
   @task(task).activity = activity
-}
-
-spec fn avoids_host() -> Bool {
-  Host.sleep never called
-    and Host.wake never called
-    and Host.open never called
-    and Host.send never called
-    and Host.receive never called
-    and Host.close never called
 }

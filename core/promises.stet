@@ -1,8 +1,9 @@
 // What the guest is promised of each call, from the kernel before it to the kernel after it. The
-// claims on Layer's methods are written in these terms. None of this is compiled.
+// claims on Layer's and Kernel's methods are written in these terms. None of this is compiled.
 
 part of kernel
 
+// Whatever the call, the other tasks keep their waits, and can only be released from them.
 pub spec fn Kernel.has_carried_out(
   self,
   before: Kernel,
@@ -175,6 +176,15 @@ spec fn Kernel.has_slept(self, task: TaskSlot, time_left: Duration?, outcome: Ou
     is_error(outcome)
       or (outcome is :blocked and @is_waiting(task) and @time_left_for(task) == time_left)
   }
+}
+
+spec fn avoids_host() -> Bool {
+  Host.sleep never called
+    and Host.wake never called
+    and Host.open never called
+    and Host.send never called
+    and Host.receive never called
+    and Host.close never called
 }
 
 // Whether a call had a reason to use the host. An exit or a close is taken to have one.

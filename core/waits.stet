@@ -351,94 +351,3 @@ fn Kernel.try_to_release(edit self, task: TaskSlot) -> Bool {
   Host.wake(@id_of(task))
   true
 }
-
-spec fn Kernel.is_ready(self, handle: Handle, task: TaskSlot) -> Bool {
-  @object_named(handle) is some(id) and @can_take(id, task)
-}
-
-spec fn Kernel.can_meet(self, call: WaitCall, task: TaskSlot) -> Bool {
-  match call.mode {
-    :any_one => any position in 0..call.count() { @is_ready(call.handle(position), task) }
-    :all => every position in 0..call.count() { @is_ready(call.handle(position), task) }
-  }
-}
-
-// A list has at least one handle, and only events and locks. A wait for all names none twice.
-spec fn Kernel.is_valid_wait(self, call: WaitCall) -> Bool {
-  call.count() > 0 and every position in 0..call.count() {
-    @object_named(call.handle(position)) is some(id)
-      and id < @states.size
-      and @states[id] is not :stream(_, _)
-      and if call.mode is :all {
-        every earlier in 0..position { @object_named(call.handle(earlier)) != id }
-      }
-  }
-}
-
-spec fn Kernel.object_named(self, handle: Handle) -> ObjectId? { @handles.get(u64(handle)) }
-
-spec fn Kernel.is_event(self, id: ObjectId) -> Bool { @states.get(id) is some(:event(_, _)) }
-
-spec fn Kernel.owns(self, task: TaskSlot, id: ObjectId) -> Bool {
-  @states.get(id) is some(:held_lock(owner, _)) and owner == task
-}
-
-// Whether a task's stored wait is the one in the call, with each handle resolved.
-spec fn Kernel.has_stored(self, call: WaitCall, task: TaskSlot) -> Bool {
-  @mode_of(task) == call.mode
-    and @wanted_by(task).size == call.count()
-    and every position, id in @wanted_by(task) { @object_named(call.handle(position)) == id }
-}
-
-// Whether a task could have what its stored wait asks for.
-spec fn Kernel.can_go_on(self, task: TaskSlot) -> Bool {
-  if @mode_of(task) == :all {
-    every id in @wanted_by(task) { @can_take(id, task) }
-  } else {
-    any id in @wanted_by(task) { @can_take(id, task) }
-  }
-}
-
-// Whether a task couldn't go on if one object weren't ready.
-spec fn Kernel.is_held_up_without(self, missing: ObjectId, task: TaskSlot) -> Bool {
-  if @mode_of(task) == :all {
-    any id in @wanted_by(task) { id == missing or not @can_take(id, task) }
-  } else {
-    every id in @wanted_by(task) { id == missing or not @can_take(id, task) }
-  }
-}
-
-// Whether each waiter that a walk through an object's queue has passed is unable to go on.
-spec fn Kernel.has_served(self, id: ObjectId, cursor: Place?) -> Bool {
-  every place: Place {
-    if @waiters.is_passed(place, id, cursor) and @waiters.entry(place) is some(entry) {
-      not @can_go_on(entry.item)
-    }
-  }
-}
-
-// Whether a task has used up each object that it couldn't have gone on without.
-spec fn Kernel.has_used_up_what_it_needed(self, before: Kernel, task: TaskSlot) -> Bool {
-  @states.size == before.states.size and every id: ObjectId {
-    if id < @states.size and before.is_held_up_without(id, task) {
-      before.states[id] is :event(:manual, _) or @states[id].is_used_up_by(task)
-    }
-  }
-}
-
-spec fn Kernel.can_take(self, id: ObjectId, task: TaskSlot) -> Bool {
-  id < @states.size and @states[id].is_ready(task)
-}
-
-// Whether a task has taken just what its stored wait asks for, and the reply says so.
-spec fn Kernel.has_taken(self, before: [State], task: TaskSlot, reply: Reply) -> Bool {
-  if @mode_of(task) == :all {
-    states.took_every_one(before, @states, @wanted_by(task), task, reply)
-  } else {
-    states.took_first_ready(before, @states, @wanted_by(task), task, reply)
-  }
-}
-
-spec fn Kernel.has_valid_list(self, task: TaskSlot) -> Bool {
-  if @mode_of(task) == :all { states.has_no_repeats(@wanted_by(task)) }
-}
