@@ -126,3 +126,9 @@ proof fn one_task_took(before: Kernel, after: Kernel, taker: TaskSlot, id: Objec
     after.strands_nobody()
   }
 }
+
+proof fn others_still_kept(first: Kernel, second: Kernel, third: Kernel, task: TaskSlot) {
+  require second.keeps_other_tasks(first, task) and third.keeps_tasks(second)
+
+  claim third.keeps_other_tasks(first, task)
+}

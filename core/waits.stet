@@ -242,7 +242,10 @@ fn Kernel.leave_queues(edit self, task: TaskSlot) {
     invariant @keeps_others_in_line(old self, task)
 
     @waiters.remove(edit @objects[id].waiters, place, proof_only(id))
+    spec before = self
+    prove before.keeps_other_tasks(old self, task)
     @drop_reference(id)
+    proof others_still_kept(old self, before, self, task)
   }
 }
 
@@ -278,6 +281,7 @@ fn Kernel.release_first_waiter(edit self, id: ObjectId) {
   claim @has_woken_the_released(old self)
   claim Host.wake.calls.size <= 1
   claim @has_released_anyone(old self) or avoids_host()
+  claim if (old @objects).get(id) is some(object) and object.waiters.is_empty() { avoids_host() }
   claim @has_offered_to_one(old self, old @states)
 
   var cursor = @objects[id].waiters.first
@@ -308,17 +312,19 @@ fn Kernel.release_every_waiter(edit self, id: ObjectId) {
   claim @is_sound() and @only_releases(old self)
   claim @has_woken_the_released(old self)
   claim @has_released_anyone(old self) or avoids_host()
+  claim if (old @objects).get(id) is some(object) and object.waiters.is_empty() { avoids_host() }
   claim @has_offered_to_all(old self, old @states, id)
 
   var cursor = @objects[id].waiters.first
   while cursor is some(place) {
-    invariant @has_released_anyone(old self) or avoids_host()
-    invariant @has_woken_the_released(old self)
-    invariant @is_consistent() and @only_releases(old self)
+    invariant @is_consistent()
+    invariant @only_releases(old self)
     invariant @strands_nobody_without(id)
     invariant @has_offered_to_all(old self, old @states, id)
     invariant @has_served(id, cursor)
     invariant if cursor is some(next) { @waiters.is_in(next, id) }
+    invariant @has_released_anyone(old self) or avoids_host()
+    invariant @has_woken_the_released(old self)
 
     cursor = @waiters.next(place)  // A task that's released gives up its place.
     prove if cursor is some(next) { @waiters.item(next) != @waiters.item(place) }
