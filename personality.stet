@@ -6,7 +6,7 @@
 pub module
 
 import ./core/calls
-import ./core/kernel { Kernel }
+import ./kernel { Kernel }
 import ./core/recorder { Recorder }
 import ./guest { Outcome }
 import ./host { Host, TaskId }
