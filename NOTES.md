@@ -16,6 +16,9 @@
 5. A lock has one owner at a time, until that task has released it as often as it took it, or ends.
 6. No task stays asleep when it could have what it waits for.
 7. A call that needn't block, wakes nobody and uses no stream doesn't touch the host.
+8. A valid wait is accepted, however long its list is, unless the host won't let the task sleep.
+9. A wait doesn't time out until it has slept for its whole timeout.
+10. A status's code never changes, since old programs compare with it.
 
 ## Other rules
 - Waiters are served oldest first. A wait for all that can't be met is passed over, and can starve.

@@ -95,31 +95,65 @@ over each wait for all that's ahead in the queue and still held up by something 
 
 ## What's proved
 
-These hold for calls that return. They are proved of the kernel's function for each call, and getting
-from a packet to that function is only tested.
+These hold for calls that return, with any number of tasks and objects, and lists of any length.
+They start from the bytes that are given to `Layer.call`, with tracing on or off.
+core/promises.stet says what each call does, and core/invariants.stet what holds between calls.
 
-- A wait that blocks or is refused consumes nothing, and nor does a sleeping one that's tried again
-  and stays asleep. Unless it's refused, a wait for all is met at once exactly when every object is
-  ready. Which waits are refused is only tested.
-- A wait for any that's met at once reports the first ready object in the caller's list. A sleeping
-  one is met by the same proved rule, which takes only that object. That its list is kept intact
-  while it sleeps is only tested.
-- Setting a self-resetting event wakes at most one task.
-- Every host error number translates to an error status, and no status but `ok`, which is 0, has a
-  code that could be a host's number or its negation. The number is also private to host.stet, so
-  the code that builds replies can only translate, compare or print it.
-- The rules for taking objects never change a lock that another task holds. The rule for releasing
-  one accepts only its owner, and frees it only at the last release.
-- Creating an event or a lock, resetting an event and duplicating a handle never call the host. Nor
-  does a wait that can be met at once or has a timeout of 0, or a set or a release on an object
-  whose queue is empty.
-- No packet can make the decoder panic or allocate.
+- **No task stays asleep in a wait when it could have what it waits for,** after any series of
+  calls. The host is told to wake each task that's released. That a task which ends gives up all of
+  its locks, and no others, is only tested.
+- **A valid wait is accepted.** It's refused only if its list is empty, has a bad handle or a
+  stream, or names an object twice in a wait for all, or if the host won't let it sleep. A wait with
+  such a list is always refused. Which error it gets for the list is only tested.
+- **A wait for all** takes each of its objects once if all are ready, and otherwise takes nothing.
+  **A wait for any** reports the first ready object in the caller's list, and takes only that one. A
+  wait that blocks, times out or is refused takes nothing.
+- **A sleeping task's list is kept intact** by every method of `Layer`, and no object on it is
+  reused. The function that releases a sleeper follows the two rules above, and `Layer.resume` gives
+  the task the reply that it was released with. This is followed all the way from a packet that sets
+  a self-resetting event or releases a lock. For a manual event, so are the position that a wait for
+  any reports, and that those left asleep take nothing. That a manual event or a task's end releases
+  sleepers only through that function is only tested.
+- **Setting a self-resetting event releases at most one waiter,** and wakes at most one task. If it
+  releases nobody, the event stays set.
+- **Host error numbers never reach the guest.** If the host fails, the reply's status is that
+  error's translation, and its value is the count of bytes that the call has moved, which is 0
+  unless it's a transfer. The exception is "would block" from a send or a receive, and a transfer's
+  value is that count even then. Every number translates to an error status, and no status but `ok`,
+  which is 0, has a code that could be a host's number or its negation. Which status each number
+  gets is only tested.
+- **Timeouts** are read whole, and the host is asked to sleep for just the time that's left. A
+  sleeper times out just when it's resumed unreleased, and the sleeps that the scheduler has
+  reported add up to its timeout.
+- **Locks.** No wait takes a lock that another task holds. Only its owner can release one, and only
+  the last release frees it.
+- **The host isn't called** to create an event or a lock, reset an event or duplicate a handle. Nor
+  is it for a bad packet, a wait that's invalid, can be met at once or has a timeout of 0, or a set
+  or a release that frees no waiter. For `close` and `exit` this is only tested.
+- **The decoder** accepts just the packets in the table above, and reads each field as the table
+  says. No packet can make it panic or allocate.
+
+What's said here of the host's calls is proved of `Kernel.call` and `Kernel.resume`. `Layer` is
+proved to reach the host only through the kernel and to return its outcome, and the trace's recorder
+to pass on each call and its result. That the recorder leaves a read's bytes alone is only tested.
+
+The proofs don't say that a call returns, apart from the decoder's not panicking. Indexes inside the
+kernel, and the byte counts that a host returns, are checked at run time. The proofs also take for
+granted that the host ends a sleep when it should, and that the scheduler then resumes the task.
+
+`stet prove` takes about five minutes on a new machine. Commit what it saves in proofs/found/.
 
 ## What's only tested
 
-That no task stays asleep when it could go on, the order of release, timeouts, abandoned locks,
-handles and the freeing of objects, streams, the packets' layouts, the trace and the simulated host.
-Random calls by five tasks on events and locks are compared with a plain model, including how often
-they call the host. Others, with streams too, run on a host that fails at random.
+Besides what's named above: the order in which waiters are released, which object a handle names,
+that unused objects are freed, the bytes that streams move and when they block, the functions that
+build packets, the trace's text and the simulated host.
 
-Indexes inside the kernel, and the byte counts that a host returns, are checked at run time.
+- Each status's code is compared with a fixed list, since old programs rely on them.
+- Random calls on events and locks are compared with a plain model, including how often they call
+  the host. They use up to 60 tasks, lists of up to 24 handles, and timeouts of up to 46 days.
+  Others, with streams too, run on a host that fails at random.
+- Queues, lists and recursive holds are tried at sizes up to 1,025, and test/large.stet tries queues
+  and lists of a million.
+- The whole reply is checked for each small error number, from each of the host's operations that
+  can fail.
