@@ -19,6 +19,30 @@ test "only the next task to take an abandoned lock is told, and it holds the loc
   expect replies(edit sim) == [(cy, ok())]
 }
 
+test "a wait for any gets the first in its list of the locks that a task ends with" {
+  var sim = Simulator {}
+  (ann, bo, _) = three_tasks(edit sim)
+  older = make(edit sim, ann, create_lock(is_held: true))
+  newer = make(edit sim, ann, create_lock(is_held: true))
+  (first, second) = each((older, newer), (newer, older))
+  expect sim.call(bo, wait_any([first, second])) == :blocked
+  if each(false, true) { sim.end_task(ann) } else { expect sim.call(ann, exit()) == :ended }
+  expect replies(edit sim) == [(bo, reply(:abandoned, 0))]
+  expect sim.call(bo, release_lock(first)) == ok(0)
+  expect sim.call(bo, release_lock(second)) == reply(:not_owner)
+}
+
+test "a wait for all of the locks that a task ends with isn't overtaken by a later wait" {
+  var sim = Simulator {}
+  (ann, bo, cy) = three_tasks(edit sim)
+  older = make(edit sim, ann, create_lock(is_held: true))
+  newer = make(edit sim, ann, create_lock(is_held: true))
+  expect sim.call(bo, wait_all([older, newer])) == :blocked
+  expect sim.call(cy, wait_any([each(older, newer)])) == :blocked
+  expect sim.call(ann, exit()) == :ended
+  expect replies(edit sim) == [(bo, reply(:abandoned))]
+}
+
 test "a new task inherits nothing from one that ended" {
   var sim = Simulator {}
   ann = sim.layer.start_task()
