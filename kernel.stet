@@ -48,6 +48,7 @@ pub fn Kernel.new() -> Kernel {
 internal fn Kernel.start_task(edit self) -> TaskId {
   proved require @is_sound()
   claim @is_sound() and @keeps_sleepers_lists(old self)
+  claim @skips_nothing_ready(old self)
 
   TaskId(@tasks.insert(Task {}))
 }
@@ -57,6 +58,7 @@ internal fn Kernel.end_task(edit self, task: TaskSlot) {
   claim @is_sound()
   claim @activity_of(task) is none and @only_releases_others(old self, task)
   claim @has_woken_the_released(old self)
+  claim @skips_nothing_ready(old self)
 
   match replace(edit @task(task).activity, :running) {
     :running | :released(_) => {}
@@ -91,6 +93,7 @@ internal fn Kernel.call(edit self, task: TaskSlot, packet: [u8], edit memory: [u
   claim @is_sound()
   claim if calls.decode(packet) returns call { @has_carried_out(old self, task, call, result) }
   claim if calls.decode(packet) fails _ { @has_refused(old self, result) }
+  claim @skips_nothing_ready(old self)
 
   // The host is only used where it's needed.
   claim if calls.decode(packet) returns call and not @needed_host(old self, task, call) {
@@ -138,6 +141,7 @@ fn Kernel.execute(edit self, task: TaskSlot, call: Call, edit memory: [u8]) -> O
 
   claim @needed_host(old self, task, call) or avoids_host()
   claim @has_woken_the_released(old self)
+  claim @skips_nothing_ready(old self)
 
   value: u64 = match call {
     :exit => {

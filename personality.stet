@@ -17,6 +17,7 @@ pub type Layer { kernel: Kernel, is_tracing: Bool = false, translations: List<Tr
   // Whatever calls are made, no task is left asleep when it could go on.
   claim @kernel.is_sound()
   claim every pub method { @kernel.keeps_sleepers_lists(old @kernel) }
+  claim every pub method { @kernel.skips_nothing_ready(old @kernel) }
 
 // A mistake by the program that runs the tasks. The guest's own mistakes get a Status instead.
 pub type Misuse = no_such_task | task_is_blocked | task_is_running

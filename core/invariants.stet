@@ -132,3 +132,12 @@ proof fn others_still_kept(first: Kernel, second: Kernel, third: Kernel, task: T
 
   claim third.keeps_other_tasks(first, task)
 }
+
+// What one task takes can't become ready for those that were released before it.
+proof fn still_skips_nothing(first: Kernel, second: Kernel, third: Kernel, taker: TaskSlot) {
+  require second.skips_nothing_ready(first) and third.skips_nothing_ready(second)
+  require third.only_releases(second) and second.is_waiting(taker)
+  require states.only_uses_up(second.states, third.states, taker)
+
+  claim third.skips_nothing_ready(first)
+}

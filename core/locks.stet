@@ -19,6 +19,7 @@ fn Kernel.release_lock(edit self, task: TaskSlot, id: ObjectId) -> Int fails Sta
   proved require @is_sound() and @is_running(task)
   claim @is_sound() and @only_releases(old self)
   claim @has_woken_the_released(old self)
+  claim @skips_nothing_ready(old self)
   claim @has_released_anyone(old self) or avoids_host()
   claim succeeds == (old self).owns(task, id)
   claim if succeeds { @has_released_lock(old self, id, result) }
@@ -41,6 +42,7 @@ fn Kernel.abandon_locks(edit self, task: TaskSlot) {
   proved require @is_sound()
   claim @is_sound() and @only_releases(old self)
   claim @has_woken_the_released(old self)
+  claim @skips_nothing_ready(old self)
 
   while @task(task).held_locks.first is some(place) {
     invariant @has_woken_the_released(old self)

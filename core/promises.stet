@@ -164,6 +164,17 @@ spec fn Kernel.points_to_first(self, id: ObjectId, task: TaskSlot, reply: Reply)
     and every earlier in 0..Int(reply.value) { wanted[earlier] != id }
 }
 
+// Whatever releases a wait for any, nothing ahead of the object that it reports is left ready.
+pub spec fn Kernel.skips_nothing_ready(self, before: Kernel) -> Bool {
+  every task: TaskSlot {
+    if before.is_waiting(task)
+        and @activity_of(task) is some(:released(reply))
+        and @mode_of(task) != :all {
+      every position, id in @wanted_by(task) { position >= reply.value or not @can_take(id, task) }
+    }
+  }
+}
+
 spec fn Kernel.has_released(self, before: Kernel, task: TaskSlot) -> Bool {
   before.is_waiting(task) and not @is_waiting(task)
 }

@@ -254,6 +254,7 @@ fn Kernel.set_event(edit self, id: ObjectId) -> Bool fails Status {
   proved require @is_sound()
   claim @is_sound() and @only_releases(old self)
   claim @has_woken_the_released(old self)
+  claim @skips_nothing_ready(old self)
   claim @has_released_anyone(old self) or avoids_host()
   claim succeeds == (old self).is_event(id)
   claim if succeeds { @has_set_event(old self, id, Int(result)) }
@@ -279,6 +280,7 @@ fn Kernel.release_first_waiter(edit self, id: ObjectId) {
   proved require @states[id] is not :event(:manual, _)
   claim @is_sound() and @only_releases(old self)
   claim @has_woken_the_released(old self)
+  claim @skips_nothing_ready(old self)
   claim Host.wake.calls.size <= 1
   claim @has_released_anyone(old self) or avoids_host()
   claim if (old @objects).get(id) is some(object) and object.waiters.is_empty() { avoids_host() }
@@ -311,6 +313,7 @@ fn Kernel.release_every_waiter(edit self, id: ObjectId) {
   proved require @states[id] is :event(:manual, true)
   claim @is_sound() and @only_releases(old self)
   claim @has_woken_the_released(old self)
+  claim @skips_nothing_ready(old self)
   claim @has_released_anyone(old self) or avoids_host()
   claim if (old @objects).get(id) is some(object) and object.waiters.is_empty() { avoids_host() }
   claim @has_offered_to_all(old self, old @states, id)
@@ -325,10 +328,13 @@ fn Kernel.release_every_waiter(edit self, id: ObjectId) {
     invariant if cursor is some(next) { @waiters.is_in(next, id) }
     invariant @has_released_anyone(old self) or avoids_host()
     invariant @has_woken_the_released(old self)
+    invariant @skips_nothing_ready(old self)
 
     cursor = @waiters.next(place)  // A task that's released gives up its place.
     prove if cursor is some(next) { @waiters.item(next) != @waiters.item(place) }
+    spec before = self
     _ = @try_to_release(@waiters.item(place))
+    proof still_skips_nothing(old self, before, self, before.waiters.item(place))
   }
 }
 
@@ -336,6 +342,7 @@ fn Kernel.try_to_release(edit self, task: TaskSlot) -> Bool {
   proved require @is_consistent() and @is_waiting(task)
   claim @is_consistent() and @only_releases(old self)
   claim @has_woken_the_released(old self)
+  claim @skips_nothing_ready(old self)
   claim if result { @keeps_other_tasks(old self, task) } else { @keeps_tasks(old self) }
   claim @keeps_others_in_line(old self, task)
   claim result == (old self).can_go_on(task) and result != @is_waiting(task)

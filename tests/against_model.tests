@@ -12,7 +12,8 @@ data Scale {
   task_count: Size,
   handle_count: Size,  // Calls only use this many of the latest handles, so tasks often compete.
   longest_list: Size,
-  tick_ms: Int,  // Timeouts and the clock's steps are multiples of this.
+  tick_ms: Int,                  // Timeouts and the clock's steps are multiples of this.
+  has_only_locks: Bool = false,  // Then a task often ends with several that others want.
 }
 
 // `tasks` and `handles` have the layer's name for each of the model's numbers.
@@ -38,6 +39,18 @@ test "it agrees with the model when many tasks share a few objects" (seed: u64) 
 
 test "it agrees with the model on long lists, and timeouts of weeks" (seed: u64) {
   compare(Scale { task_count: 12, handle_count: 24, longest_list: 24, tick_ms: 400_000_001 }, seed)
+}
+
+test "it agrees with the model when tasks end with many locks" (seed: u64) {
+  scale = Scale {
+    task_count: 10,
+    handle_count: 6,
+    longest_list: 4,
+    tick_ms: 1,
+    has_only_locks: true,
+  }
+
+  compare(scale, seed)
 }
 
 fn compare(scale: Scale, seed: u64, is_tracing: Bool = false) {
@@ -98,7 +111,8 @@ fn Pair.call(edit self, task: Int) {
 
 fn Pair.create(edit self, task: Int) {
   flag = @rng.below(2) == 0
-  (packet, object) = match @rng.below(3) {
+  kind = if @scale.has_only_locks { 2 } else { @rng.below(3) }
+  (packet, object) = match kind {
     0 => (packets.create_event(:automatic, flag), Object { is_set: flag })
     1 => (packets.create_event(:manual, flag), Object { is_manual: true, is_set: flag })
     _ if flag => (packets.create_lock(true), Object { is_lock: true, owner: task, holds: 1 })

@@ -1,5 +1,5 @@
 // A slow and plain guest kernel, written from the spec. It shares no code with the layer. It has no
-// queues, never frees an object, and looks at every sleeper again after each change.
+// queues, never frees an object, and looks at every sleeper again after each call.
 
 import ../guest { Outcome, Reply, Status }
 
@@ -18,7 +18,6 @@ data Waiter { task: Int, wants_all: Bool, objects: List<Int>, deadline: Int? }
 pub type Model {
   objects: List<Object> = [],
   handles: List<Int?> = [],
-  locks_by_age: List<Int> = [],
   sleepers: List<Waiter> = [],
   released: Map<Int, Reply> = Map(),
   pub now: Int = 0,
@@ -32,7 +31,6 @@ pub fn Model.is_blocked(self, task: Int) -> Bool {
 }
 
 pub fn Model.create(edit self, object: Object) {
-  if object.owner is not none { @locks_by_age.push(@objects.size) }
   @handles.push(@objects.size)
   @objects.push(object)
 }
@@ -84,10 +82,11 @@ pub fn Model.end_task(edit self, task: Int) {
   @host_calls += @sleepers.count(sleeper => sleeper.task == task)
   @sleepers.retain(sleeper => sleeper.task != task)
   _ = @released.swap_remove(task)
-  for id in @locks_by_age.filter(id => @objects[id].owner == task) {
-    @objects[id] = Object { is_lock: true, is_abandoned: true }
-    @settle()
+  for edit object in @objects {
+    if object.owner == task { object = Object { is_lock: true, is_abandoned: true } }
   }
+
+  @settle()
 }
 
 // Returns the reply of each task that has been released or has timed out.
@@ -133,10 +132,6 @@ fn Model.satisfy(edit self, waiter: Waiter) -> Reply? {
     }
 
     if object.is_lock {
-      if object.holds == 0 {
-        @locks_by_age = @locks_by_age.filter(other => other != id) + [id]
-      }
-
       object = Object { is_lock: true, owner: waiter.task, holds: object.holds + 1 }
     } else {
       object.is_set = object.is_manual
