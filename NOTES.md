@@ -32,6 +32,6 @@
 - A layer's tasks share its handles, which outlive the task that made them. There's no quota on
   them, and dropping a layer doesn't close its streams' channels.
 - Closing a handle doesn't disturb a call that's blocked on its object, and doesn't release a lock.
-- A task that ends gives up its locks one at a time, in the order that it took them.
+- A task that ends gives up all its locks at once, before any waiter is served.
 - A read or a write of 0 bytes succeeds at once. Neither has a timeout. If a write blocks partway,
   another task's bytes may come between its pieces.

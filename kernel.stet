@@ -4,7 +4,8 @@
 // The methods that have a `proved require` are `internal`, which is why this file isn't in core/.
 // If they were `pub`, each program that imports the package would have to prove them again.
 
-part core/handles, core/invariants, core/locks, core/promises, core/streams, core/terms, core/waits
+part core/abandoning, core/handles, core/invariants, core/locks, core/promises, core/streams
+part core/terms, core/waits
 
 import ./guest { Handle, Outcome, Reply, Status }
 import ./host { Channel, Host, TaskId, Until }
@@ -27,11 +28,7 @@ pub type Kernel {
   waits_begun: Int = 0,
 }
 
-type Task {
-  activity: Activity = :running,
-  wait: Wait = Wait {},
-  held_locks: Queue = Queue.new(),  // In the order that it took them.
-}
+type Task { activity: Activity = :running, wait: Wait = Wait {}, held_locks: Queue = Queue.new() }
 
 type Activity =
   | running

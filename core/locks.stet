@@ -37,26 +37,6 @@ fn Kernel.release_lock(edit self, task: TaskSlot, id: ObjectId) -> Int fails Sta
   holds
 }
 
-// Each lock is offered to its waiters before the next is given up, as if the task released them.
-fn Kernel.abandon_locks(edit self, task: TaskSlot) {
-  proved require @is_sound()
-  claim @is_sound() and @only_releases(old self)
-  claim @has_woken_the_released(old self)
-  claim @skips_nothing_ready(old self)
-
-  while @task(task).held_locks.first is some(place) {
-    invariant @has_woken_the_released(old self)
-    invariant @is_sound() and @only_releases(old self)
-
-    id = @held_locks.item(place)
-    @remove_from_held(task, id)
-    spec before = self
-    @states[id] = :abandoned_lock
-    proof one_state_changed(before, self, id)
-    @release_first_waiter(id)
-  }
-}
-
 // Call this for each object that a task has just taken. It only acts on a lock's first hold.
 fn Kernel.add_to_held(edit self, task: TaskSlot, id: ObjectId) {
   proved require @is_well_formed()

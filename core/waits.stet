@@ -8,6 +8,7 @@ part of kernel
 // A task's latest wait. Its lists are used again by the next one, which then needn't allocate.
 type Wait {
   mode: Mode = :any_one,
+  number: Int = 0,  // An older wait has a lower number.
   wanted: List<ObjectId> = [],
   blocker: Size = 0,  // See `states.take_all`.
   time_left: Duration? = none,
@@ -128,6 +129,7 @@ fn Kernel.prepare_wait(edit self, task: TaskSlot, call: WaitCall) fails Status {
   @waits_begun += 1
   edit wait = @tasks.at(u32(task)).wait
   wait.mode = call.mode
+  wait.number = @waits_begun
   wait.blocker = 0
   wait.wanted.clear()
   for position in 0..call.count() {

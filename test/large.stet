@@ -19,6 +19,8 @@ fn main() {
   measure("set one event of a single wait for all", long_wait)
   measure("list one event in a single wait for any", wide_wait)
   measure("create a lock, and abandon it", abandon_locks)
+  measure("queue on two locks, and abandon both in turn", abandon_in_turn)
+  measure("abandon one lock of a single wait for all", abandon_to_long_wait)
 }
 
 fn measure(title: Str, load: fn(edit Simulator, TaskId)) {
@@ -120,6 +122,27 @@ fn abandon_locks(edit sim: Simulator, task: TaskId) {
   run(edit sim, task, packets.exit(), :ended)
   heir = sim.layer.start_task()
   run(edit sim, heir, packets.wait_all(locks), :done(Reply { status: :abandoned }))
+}
+
+fn abandon_in_turn(edit sim: Simulator, task: TaskId) {
+  locks = List.filled_by(2, _ => create(edit sim, task, packets.create_lock(is_held: true)))
+  heirs = List.filled_by(count, _ => sim.layer.start_task())
+  for heir in heirs { run(edit sim, heir, packets.wait_all(locks), :blocked) }
+  run(edit sim, task, packets.exit(), :ended)
+  for heir in heirs {
+    finish(edit sim, heir, Reply { status: :abandoned })
+    run(edit sim, heir, packets.exit(), :ended)
+  }
+}
+
+fn abandon_to_long_wait(edit sim: Simulator, task: TaskId) {
+  locks = List.filled_by(count, _ => create(edit sim, task, packets.create_lock(is_held: true)))
+  unset = create(edit sim, task, packets.create_event(:automatic))
+  (held_up, heir) = (sim.layer.start_task(), sim.layer.start_task())
+  run(edit sim, held_up, packets.wait_all(locks + [unset]), :blocked)
+  run(edit sim, heir, packets.wait_all(locks), :blocked)
+  run(edit sim, task, packets.exit(), :ended)
+  finish(edit sim, heir, Reply { status: :abandoned })
 }
 
 fn call(edit sim: Simulator, task: TaskId, packet: [u8]) -> Outcome {

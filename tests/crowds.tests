@@ -99,13 +99,13 @@ test "a fault at the end of a long list is found before anything is taken" {
   expect sim.call(ann, wait_all(events)) == ok()
 }
 
-test "a task that ends hands on every lock that it holds, in the order that it took them" {
+test "a task that ends hands on every lock that it holds, oldest waiter first" {
   var sim = Simulator {}
   ann = sim.layer.start_task()
   locks = make_many(edit sim, ann, each(sizes), create_lock(is_held: true))
   heirs = locks.reversed().map(lock => put_to_sleep(edit sim, 1, wait_any([lock]))[0])
   expect sim.call(ann, exit()) == :ended
-  expect replies(edit sim) == heirs.reversed().map(heir => (heir, reply(:abandoned)))
+  expect replies(edit sim) == heirs.map(heir => (heir, reply(:abandoned)))
 }
 
 test "a lock that's taken many times takes as many releases" {

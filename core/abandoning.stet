@@ -1,0 +1,141 @@
+// Hands on the locks of a task that has ended.
+//
+// They all become ready at once, since a waiter may want several of them. Their queues are then
+// walked together, so that the oldest waiter in any of them is always tried next.
+
+part of kernel
+
+// A walk through one abandoned lock's queue.
+data Offer {
+  lock: ObjectId,
+  passed: Place? = none,  // The last waiter that was passed over. Those never leave the queue.
+  turn: Int = 0,          // The next waiter's wait has at least this number.
+}
+
+fn is_earlier(a: Offer, b: Offer) -> Bool { a.turn < b.turn }
+
+fn Kernel.abandon_locks(edit self, task: TaskSlot) {
+  proved require @is_sound()
+  claim @is_sound() and @only_releases(old self)
+  claim @has_woken_the_released(old self)
+  claim @skips_nothing_ready(old self)
+
+  var offers = @give_up_locks(task)
+  while offers.pop(is_earlier) is some(offer) {
+    invariant @is_consistent() and @only_releases(old self)
+    invariant @has_woken_the_released(old self)
+    invariant @skips_nothing_ready(old self)
+    invariant @strands_nobody_but_for(offers.items())
+    invariant every pending in offers.items() { @is_valid_offer(pending) }
+
+    if @advance_offer(offer) is some(rest) { offers.push(rest, is_earlier) }
+  }
+}
+
+// Returns an offer for each of the task's locks that has a waiter.
+fn Kernel.give_up_locks(edit self, task: TaskSlot) -> Heap<Offer> {
+  proved require @is_sound()
+  claim @is_consistent() and @keeps_tasks(old self)
+  claim @strands_nobody_but_for(result.items())
+  claim every offer in result.items() { @is_valid_offer(offer) }
+
+  var offers = Heap<Offer>()
+  while @task(task).held_locks.first is some(place) {
+    invariant @is_consistent() and @keeps_tasks(old self)
+    invariant @strands_nobody_but_for(offers.items())
+    invariant every offer in offers.items() {
+      offer.passed is none and @states.get(offer.lock) is some(:abandoned_lock)
+    }
+
+    lock = @held_locks.item(place)
+    @remove_from_held(task, lock)
+    @states[lock] = :abandoned_lock
+    if not @objects[lock].waiters.is_empty() { offers.push(Offer { lock }, is_earlier) }
+  }
+
+  offers
+}
+
+// Tries the lock's next waiter if it's that one's turn. Returns none once the lock has been taken,
+// or its queue has run out.
+fn Kernel.advance_offer(edit self, offer: Offer) -> Offer? {
+  proved require @is_consistent() and @is_valid_offer(offer)
+  claim @is_consistent() and @only_releases(old self)
+  claim @has_woken_the_released(old self)
+  claim @skips_nothing_ready(old self)
+  claim @readies_nothing(old self)
+  claim every other: Offer {
+    if (old self).is_valid_offer(other) { @is_valid_offer(other) }
+  }
+
+  claim if result is some(rest) {
+    rest.lock == offer.lock and @is_valid_offer(rest)
+  } else {
+    @helps_nobody(offer.lock)
+  }
+
+  if @states[offer.lock] is not :abandoned_lock { return none }
+  next = if offer.passed is some(last) {
+    @waiters.next(last)
+  } else {
+    @objects[offer.lock].waiters.first
+  }
+
+  place = try next
+  waiter = @waiters.item(place)
+  turn = @task(waiter).wait.number
+  if turn > offer.turn { return Offer { ..offer, turn } }
+  if @try_to_release(waiter) { offer } else { Offer { ..offer, passed: place } }
+}
+
+// The claims above are written in these terms.
+
+// The lock is still abandoned or has gone to a task that was released, and those whom the walk has
+// passed can't go on.
+spec fn Kernel.is_valid_offer(self, offer: Offer) -> Bool {
+  offer.lock < @states.size
+    and (@states[offer.lock] is :abandoned_lock or every task: TaskSlot {
+      if @is_waiting(task) { not @can_take(offer.lock, task) }
+    })
+    and if offer.passed is some(last) {
+      @waiters.entry(last) is some(entry)
+        and entry.queue == offer.lock
+        and not @can_go_on(entry.item)
+        and @has_served(offer.lock, last)
+    }
+}
+
+// No waiting task could go on without the locks that are still on offer.
+spec fn Kernel.strands_nobody_but_for(self, offers: [Offer]) -> Bool {
+  every task: TaskSlot {
+    if @is_waiting(task) {
+      if @mode_of(task) == :all {
+        any id in @wanted_by(task) { is_on_offer(id, offers) or not @can_take(id, task) }
+      } else {
+        every id in @wanted_by(task) { is_on_offer(id, offers) or not @can_take(id, task) }
+      }
+    }
+  }
+}
+
+spec fn is_on_offer(id: ObjectId, offers: [Offer]) -> Bool {
+  any offer in offers { offer.lock == id }
+}
+
+// No waiting task that could take the lock can go on.
+spec fn Kernel.helps_nobody(self, lock: ObjectId) -> Bool {
+  every task: TaskSlot {
+    if @is_waiting(task) and @can_go_on(task) {
+      every id in @wanted_by(task) { id != lock or not @can_take(id, task) }
+    }
+  }
+}
+
+// Nothing has become ready, except for a task that has been released by taking it.
+spec fn Kernel.readies_nothing(self, before: Kernel) -> Bool {
+  every task: TaskSlot {
+    every id: ObjectId {
+      if @can_take(id, task) { before.can_take(id, task) or @has_released(before, task) }
+    }
+  }
+}
