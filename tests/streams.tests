@@ -67,6 +67,16 @@ test "each of the host's failures is translated" {
   expect sim.call(ann, packet) == reply(status)
 }
 
+test "a transfer goes on if its channel is ready by the time that the task sleeps" {
+  var sim = Simulator {}
+  (ann, _, stream) = set_up(edit sim)
+  for packet in [write_stream(stream, 0, 2), read_stream(stream, 10, 2)] {
+    sim.host.fail_next(host.would_block)
+    expect sim.call(ann, packet) == :blocked
+    expect replies(edit sim) == [(ann, ok(2))]
+  }
+}
+
 test "a channel stays open for a blocked transfer, until that ends in any way" {
   var sim = Simulator {}
   (ann, bo, stream) = set_up(edit sim)
