@@ -37,3 +37,17 @@ test "a channel carries what fits, in order, until it's hung up" with Host = Sim
   Host.close(channel)
   expect Host.open_count() == 0
 }
+
+test "a sleep on a channel lasts just until it's ready" with Host = SimulatedHost() {
+  Host.add_channel(7, capacity: 2)
+  channel = Host.open(7)
+  count = each(0..=2)
+  if count > 0 { _ = Host.send(channel, "ab".bytes[..count]) }
+  is_hung_up = each(false, true)
+  if is_hung_up { Host.hang_up(7) }
+
+  Host.sleep(1, :readable(channel))
+  expect (Host.next_wakeup() is not none) == (count > 0 or is_hung_up)
+  Host.sleep(2, :writable(channel))
+  expect (Host.next_wakeup() is not none) == (count < 2 or is_hung_up)
+}
