@@ -49,6 +49,8 @@ host.stet, and drive the `Layer` in personality.stet from your scheduler:
 4. On `:blocked`, the layer has called `Host.sleep`. When that sleep ends, for any reason, call
    `layer.resume` with how long it lasted, and treat the outcome in the same way.
 
+A sleep until a channel is readable or writable has to end at once if the channel is so already.
+
 ## The guest's calls
 
 A packet is a byte for the call's number, a byte of flags, and the arguments, big-endian and

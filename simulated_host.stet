@@ -92,6 +92,8 @@ pub SimulatedHost is Host {
       :elapsed(time) => _ = @deadlines.add((@now + time, task))
       :readable(channel) | :writable(channel) => @pipe_of(channel).watchers.add(task)
     }
+
+    if @is_ready(until) { @interrupt(task) }
   }
 
   fn wake(edit self, task: TaskId) {
@@ -144,6 +146,14 @@ pub SimulatedHost is Host {
 fn SimulatedHost.begin_call(edit self) fails Errno {
   @call_count += 1
   if @next_error.take() is some(errno) { fail errno }
+}
+
+// Whether a sleep is for a channel on which the transfer wouldn't block.
+fn SimulatedHost.is_ready(self, until: Until) -> Bool {
+  :readable(channel) | :writable(channel) = until else return false
+  pipe = @pipe_of(channel)
+  pipe.is_hung_up
+    or if until is :readable(_) { pipe.bytes.size > 0 } else { pipe.bytes.size < pipe.capacity }
 }
 
 // Any change to a channel wakes all who watch it, and those that still can't go on sleep again.
