@@ -100,6 +100,15 @@ test "a wait with no timeout outlasts the longest one" {
   expect replies(edit sim) == [(bo, ok())]
 }
 
+test "a wait still times out after the clock has been advanced by the longest time there is" {
+  var sim = Simulator {}
+  ann = sim.layer.start_task()
+  event = make(edit sim, ann, create_event(:automatic))
+  sim.host.advance(Duration.from_ms(Int.max_value()))
+  expect sim.call(ann, wait_any([event], 50)) == :blocked
+  expect sim.wait_for_reply() == (ann, Reply { status: :timed_out })
+}
+
 test "an event that's set between a timeout and the task's resuming isn't lost" {
   var sim = Simulator {}
   (ann, bo, _) = three_tasks(edit sim)
