@@ -51,3 +51,16 @@ test "a sleep on a channel lasts just until it's ready" with Host = SimulatedHos
   Host.sleep(2, :writable(channel))
   expect (Host.next_wakeup() is not none) == (count < 2 or is_hung_up)
 }
+
+test "a timed sleep lasts just its time, whatever the clock says" (
+  past: List<Duration>,
+  any_time: Duration,
+) with Host = SimulatedHost() {
+  for time in past { Host.advance(time.abs()) }
+  time = max(any_time.abs(), 1us)
+  Host.sleep(1, :elapsed(time))
+  Host.advance(time - 1us)
+  expect Host.next_wakeup() is none and Host.time_to_next_deadline() == 1us
+  Host.advance(1us)
+  expect Host.next_wakeup() == Wakeup { task: 1, slept: time }
+}
