@@ -8,7 +8,10 @@ import ./host { Channel, Errno, Host, TaskId, Until }
 // A sleep that has ended, and how long it lasted.
 pub data Wakeup { task: TaskId, slept: Duration }
 
-type Sleep { until: Until, since: Duration }
+// A reading of the clock. A Duration wouldn't do, since its sums stop growing at its limit.
+type Micros = i128
+
+type Sleep { until: Until, since: Micros }
 
 // The bytes in a channel. Every descriptor that's opened on it can both send and receive.
 type Pipe {
@@ -21,8 +24,9 @@ type Pipe {
 pub type SimulatedHost {
   pub readonly now: Duration = 0s,
   pub readonly call_count: Int = 0,  // How many of the host's operations have been called.
+  clock: Micros = 0,                 // The same as `now`, but with no limit.
   sleeps: Map<TaskId, Sleep> = Map(),
-  deadlines: SortedSet<(Duration, TaskId)> = SortedSet.new(),
+  deadlines: SortedSet<(Micros, TaskId)> = SortedSet.new(),
   woken: Deque<(TaskId, Sleep)> = Deque(),
   pipes: Map<u32, Pipe> = Map(),
   open_channels: Map<Channel, u32> = Map(),
@@ -35,17 +39,20 @@ pub fn SimulatedHost.new() -> SimulatedHost { SimulatedHost {} }
 // Returns the task that has been ready to resume for longest.
 pub fn SimulatedHost.next_wakeup(edit self) -> Wakeup? {
   (task, sleep) = try @woken.pop_front()
-  Wakeup { task, slept: @now - sleep.since }
+  Wakeup { task, slept: to_duration(@clock - sleep.since) }
 }
 
 // Returns how far the clock has to advance for a timed sleep to end.
-pub fn SimulatedHost.time_to_next_deadline(self) -> Duration? { (try @deadlines.first()).0 - @now }
+pub fn SimulatedHost.time_to_next_deadline(self) -> Duration? {
+  to_duration((try @deadlines.first()).0 - @clock)
+}
 
 pub fn SimulatedHost.advance(edit self, time: Duration) {
   require time >= 0s
 
   @now += time
-  while @deadlines.first() is some((deadline, task)) and deadline <= @now { @interrupt(task) }
+  @clock += time.micros()
+  while @deadlines.first() is some((deadline, task)) and deadline <= @clock { @interrupt(task) }
 }
 
 // Ends a task's sleep, whatever it's waiting for.
@@ -53,7 +60,7 @@ pub fn SimulatedHost.interrupt(edit self, task: TaskId) {
   sleep = @sleeps.swap_remove(task) else return
   match sleep.until {
     :woken => {}
-    :elapsed(time) => _ = @deadlines.remove((sleep.since + time, task))
+    :elapsed(time) => _ = @deadlines.remove((sleep.since + time.micros(), task))
     :readable(channel) | :writable(channel) => _ = @pipe_of(channel).watchers.swap_remove(task)
   }
 
@@ -86,10 +93,10 @@ pub SimulatedHost is Host {
   fn sleep(edit self, task: TaskId, until: Until) fails Errno {
     @begin_call()
     if @sleeps.has(task) { panic("a task that's asleep can't go to sleep") }
-    @sleeps[task] = Sleep { until, since: @now }
+    @sleeps[task] = Sleep { until, since: @clock }
     match until {
       :woken => {}
-      :elapsed(time) => _ = @deadlines.add((@now + time, task))
+      :elapsed(time) => _ = @deadlines.add((@clock + time.micros(), task))
       :readable(channel) | :writable(channel) => @pipe_of(channel).watchers.add(task)
     }
 
@@ -170,3 +177,6 @@ fn SimulatedHost.pipe(self, number: u32) -> edit Pipe {
 }
 
 fn SimulatedHost.pipe_of(self, channel: Channel) -> edit Pipe { @pipe(@number_of(channel)) }
+
+// A time that's too long for a Duration becomes the longest one, which outlasts any timeout.
+fn to_duration(time: Micros) -> Duration { Int(min(time, Int.max_value())) * 1us }
