@@ -57,6 +57,11 @@ internal fn Kernel.end_task(edit self, task: TaskSlot) {
   claim @has_woken_the_released(old self)
   claim @skips_nothing_ready(old self)
 
+  // The host isn't left with a sleeper that nothing will wake.
+  claim if (old self).activity_of(task) is some(:waiting | :transferring(_)) {
+    any Host.wake(woken) returned _ { (old self).find_task(woken) == task }
+  }
+
   match replace(edit @task(task).activity, :running) {
     :running | :released(_) => {}
     :waiting => {

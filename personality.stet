@@ -102,6 +102,8 @@ pub fn Layer.resume(edit self, task: TaskId, slept: Duration, edit memory: [u8])
     identical(@kernel, before)
   }
 
+  claim if before.find_task(task) is none { succeeds and result is :ended }
+
   claim never uses Host except [Kernel.resume]
   claim Kernel.resume.calls.size == Int(succeeds and before.find_task(task) is not none)
   claim every Kernel.resume(_, slot, time, _) returned outcome {

@@ -1,7 +1,9 @@
 // Tasks that end while they hold locks or wait.
 
+import ../host { Host }
 import ../packets {
-  close, create_event, create_lock, exit, release_lock, set_event, wait_all, wait_any,
+  close, create_event, create_lock, exit, open_stream, read_stream, release_lock, set_event,
+  wait_all, wait_any, write_stream,
 }
 import ../simulator { Simulator }
 import ./helpers { make, ok, replies, reply, three_tasks }
@@ -65,6 +67,21 @@ test "a task that's ended in its sleep takes nothing, and leaves no timer on the
   sim.end_task(bo)
   expect sim.call(ann, set_event(event)) == ok()
   expect replies(edit sim) == [(cy, ok())] and sim.host.time_to_next_deadline() is none
+}
+
+test "a task that's ended in any kind of sleep is woken once, and resuming it says that it ended" {
+  var sim = Simulator { memory: [0, 0] }
+  ann = sim.layer.start_task()
+  sim.host.add_channel(7, capacity: 1)
+  event = make(edit sim, ann, create_event(:automatic))
+  stream = make(edit sim, ann, open_stream(7, :read_write))
+  packet = each(wait_any([event]), read_stream(stream, 0, 2), write_stream(stream, 0, 2))
+  expect sim.call(ann, packet) == :blocked
+  sim.end_task(ann)
+  expect sim.host.next_wakeup()?.task == ann and sim.host.next_wakeup() is none
+
+  _ = sim.layer.start_task()  // This one gets ann's slot.
+  with Host = edit sim.host { expect sim.layer.resume(ann, 0s, edit sim.memory) == :ended }
 }
 
 test "a lock is passed on if its new owner is ended before it runs, even with no handle left" {
