@@ -94,6 +94,7 @@ internal fn Kernel.call(edit self, task: TaskSlot, packet: [u8], edit memory: [u
   proved require @is_sound() and @is_running(task)
   claim @is_sound()
   claim if calls.decode(packet) returns call { @has_carried_out(old self, task, call, result) }
+  claim if calls.decode(packet) returns call { @has_updated_handles(old self, task, call, result) }
   claim if calls.decode(packet) fails _ { @has_refused(old self, result) }
   claim @skips_nothing_ready(old self)
 
@@ -139,6 +140,11 @@ fn Kernel.execute(edit self, task: TaskSlot, call: Call, edit memory: [u8]) -> O
   claim if succeeds { @has_carried_out(old self, task, call, result) }
   claim if fails status {
     @has_carried_out(old self, task, call, :done(Reply { status }))
+  }
+
+  claim if succeeds { @has_updated_handles(old self, task, call, result) }
+  claim if fails status {
+    @has_updated_handles(old self, task, call, :done(Reply { status }))
   }
 
   claim @needed_host(old self, task, call) or avoids_host()

@@ -18,6 +18,7 @@ pub type Layer { kernel: Kernel, is_tracing: Bool = false, translations: List<Tr
   claim @kernel.is_sound()
   claim every pub method { @kernel.keeps_sleepers_lists(old @kernel) }
   claim every pub method { @kernel.skips_nothing_ready(old @kernel) }
+  claim every pub method except [call] { @kernel.keeps_handles(old @kernel) }
 
 // A mistake by the program that runs the tasks. The guest's own mistakes get a Status instead.
 pub type Misuse = no_such_task | task_is_blocked | task_is_running
@@ -64,6 +65,7 @@ pub fn Layer.call(edit self, task: TaskId, packet: [u8], edit memory: [u8]) -> O
   claim if fails { identical(@kernel, before) }
   claim if succeeds and before.find_task(task) is some(slot) and calls.decode(packet) returns call {
     @kernel.has_carried_out(before, slot, call, result)
+      and @kernel.has_updated_handles(before, slot, call, result)
   }
 
   claim if succeeds and calls.decode(packet) fails _ { @kernel.has_refused(before, result) }

@@ -33,6 +33,7 @@ fn Kernel.create(edit self, state: State) -> ObjectId {
 fn Kernel.open_handle(edit self, id: ObjectId) -> Handle {
   proved require @is_well_formed() and not @vacant_objects.has(id)
   claim @is_well_formed() and @keeps_tasks(old self)
+  claim @newly_named(old self, :done(Reply { value: u64(result) })) == id
 
   @objects[id].references += 1
   Handle(@handles.insert(id))

@@ -14,7 +14,7 @@ pub spec fn Kernel.has_carried_out(
   @has_left_task(task, outcome) and @only_releases_others(before, task) and match call {
     :exit => outcome is :ended
     :wait(wait) => @keeps_other_tasks(before, task)
-      and identical(@handles, before.handles)
+      and @keeps_handles(before)
       and @has_waited(before, task, wait, outcome)
     :set_event(handle) => if before.object_named(handle) is some(id) and before.is_event(id) {
       outcome is :done(reply)
@@ -47,6 +47,51 @@ pub spec fn Kernel.has_carried_out(
   }
 }
 
+// A new handle names just what was asked for, and goes on naming it until it's closed.
+pub spec fn Kernel.has_updated_handles(
+  self,
+  before: Kernel,
+  task: TaskSlot,
+  call: Call,
+  outcome: Outcome,
+) -> Bool {
+  match call {
+    :create_event(reset, is_set) => @has_created(before, :event(reset, is_set), outcome)
+    :create_lock(is_held) =>
+      @has_created(before, if is_held { :held_lock(task, 1) } else { :free_lock }, outcome)
+    :duplicate(handle) if before.object_named(handle) is some(id) =>
+      @newly_named(before, outcome) == id
+    :close(handle) if before.object_named(handle) is not none => outcome == :done(Reply {})
+      and @object_named(handle) is none
+      and @handles.finds_the_same(before.handles, u64(handle))
+    :open_stream(_, access) if not is_error(outcome) => @newly_named(before, outcome) is some(id)
+      and before.references_to(id) == 0
+      and @states.get(id) is some(:stream(_, allowed))
+      and allowed == access
+    :duplicate(_) | :close(_) => is_error(outcome) and @keeps_handles(before)
+    else => @keeps_handles(before)
+  }
+}
+
+// The reply is a handle to an object in that state, which nothing else was using.
+spec fn Kernel.has_created(self, before: Kernel, state: State, outcome: Outcome) -> Bool {
+  @newly_named(before, outcome) is some(id)
+    and before.references_to(id) == 0
+    and @states.get(id) == state
+}
+
+// If the reply is a handle that wasn't open, and no other has changed, returns what it names.
+spec fn Kernel.newly_named(self, before: Kernel, outcome: Outcome) -> ObjectId? {
+  if outcome is :done(reply)
+      and reply.handle() is some(handle)
+      and before.object_named(handle) is none
+      and @handles.finds_the_same(before.handles, u64(handle)) {
+    @object_named(handle)
+  } else {
+    none
+  }
+}
+
 // Resuming a task gives it the reply that it was released with, or else goes on with its wait.
 pub spec fn Kernel.has_resumed(
   self,
@@ -65,7 +110,7 @@ pub spec fn Kernel.has_resumed(
 }
 
 pub spec fn Kernel.has_refused(self, before: Kernel, outcome: Outcome) -> Bool {
-  is_error(outcome) and @states == before.states and @keeps_tasks(before)
+  is_error(outcome) and @states == before.states and @keeps_tasks(before) and @keeps_handles(before)
 }
 
 // The outcome says truly what became of the task.

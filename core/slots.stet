@@ -30,6 +30,12 @@ pub fn Slots.insert(edit self, take value: T) -> u64 {
   claim identical(@value_at(index_of(result)), some(old value))
   claim @differs_only_at(before, index_of(result))
 
+  // The new key finds the value, and every other key finds what it did.
+  claim identical(@get(result), some(old value))
+  claim if before.is_valid() {
+    before.get(result) is none and @finds_the_same(before, result)
+  }
+
   index = @vacant.pop() else {
     @slots.push(Slot {})
     u32(@slots.size - 1)
@@ -51,6 +57,7 @@ pub fn Slots.remove(edit self, key: u64) -> T? {
   claim identical(result, before.get(key))
   claim if result is none { identical(self, before) } else { @value_at(index_of(key)) is none }
   claim @differs_only_at(before, index_of(key))
+  claim @get(key) is none and @finds_the_same(before, key)
 
   edit slot = try @slots.get(index_of(key))
   if slot.generation != key >> 32 { return none }
@@ -83,6 +90,10 @@ pub spec fn Slots.differs_only_at(self, before: Slots<T>, index: u32) -> Bool {
   every other: u32 {
     other == index or identical(@value_at(other), before.value_at(other))
   }
+}
+
+pub spec fn Slots.finds_the_same(self, before: Slots<T>, except_key: u64) -> Bool {
+  every key: u64 { key == except_key or identical(@get(key), before.get(key)) }
 }
 
 // The vacant list has only empty slots, and none of them twice.

@@ -165,6 +165,10 @@ pub spec fn Kernel.keeps_sleepers_lists(self, before: Kernel) -> Bool {
   }
 }
 
+pub spec fn Kernel.keeps_handles(self, before: Kernel) -> Bool {
+  identical(@handles, before.handles)
+}
+
 spec fn Kernel.keeps_objects_in_use(self, before: Kernel) -> Bool {
   every id: ObjectId {
     if before.references_to(id) > 0 { @states.get(id) == before.states.get(id) }
