@@ -33,5 +33,5 @@
   them, and dropping a layer doesn't close its streams' channels.
 - Closing a handle doesn't disturb a call that's blocked on its object, and doesn't release a lock.
 - A task that ends gives up all its locks at once, before any waiter is served.
-- A read or a write of 0 bytes succeeds at once. Neither has a timeout. If a write blocks partway,
-  another task's bytes may come between its pieces.
+- A read or a write of 0 bytes succeeds at once, if its handle and its address are good. Neither has
+  a timeout. If a write blocks partway, another task's bytes may come between its pieces.

@@ -1,6 +1,8 @@
 import ../guest { Handle, Status }
 import ../host { Errno, Host, TaskId, Until }
-import ../packets { close, create_lock, open_stream, read_stream, wait_any, write_stream }
+import ../packets {
+  close, create_lock, open_stream, read_stream, release_lock, set_event, wait_any, write_stream,
+}
 import ../simulator { Simulator }
 import ./helpers { make, ok, replies, reply, three_tasks }
 
@@ -48,6 +50,9 @@ test "a transfer that's refused or empty doesn't reach the host" {
   expect sim.call(ann, read_stream(output, 0, 1)) == reply(:access_denied)
   expect sim.call(ann, read_stream(lock, 0, 1)) == reply(:wrong_type)
   expect sim.call(ann, wait_any([lock, stream])) == reply(:wrong_type)
+  expect sim.call(ann, release_lock(stream)) == reply(:wrong_type)
+  expect sim.call(ann, set_event(stream)) == reply(:wrong_type)
+  expect sim.call(ann, write_stream(stream, 21, 0)) == reply(:bad_address)
   expect sim.call(ann, write_stream(stream, 11, 10)) == reply(:bad_address)
   expect sim.call(ann, read_stream(stream, 0xffff_ffff, 0xffff_ffff)) == reply(:bad_address)
   expect sim.call(ann, read_stream(input, 20, 0)) == ok(0)
