@@ -45,6 +45,18 @@ test "a wait for all of the locks that a task ends with isn't overtaken by a lat
   expect replies(edit sim) == [(bo, reply(:abandoned))]
 }
 
+test "a waiter who could use either of an ending task's locks doesn't take an older waiter's" {
+  var sim = Simulator {}
+  (ann, bo, cy) = three_tasks(edit sim)
+  older = make(edit sim, ann, create_lock(is_held: true))
+  newer = make(edit sim, ann, create_lock(is_held: true))
+  (first, second) = each((older, newer), (newer, older))
+  expect sim.call(bo, wait_any([first])) == :blocked
+  expect sim.call(cy, wait_any([first, second])) == :blocked
+  expect sim.call(ann, exit()) == :ended
+  expect replies(edit sim) == [(bo, reply(:abandoned, 0)), (cy, reply(:abandoned, 1))]
+}
+
 test "a new task inherits nothing from one that ended" {
   var sim = Simulator {}
   ann = sim.layer.start_task()
