@@ -51,6 +51,10 @@ host.stet, and drive the `Layer` in personality.stet from your scheduler:
 
 A sleep until a channel is readable or writable has to end at once if the channel is so already.
 
+Every layer issues the same task ids. So to run several guest programs on one host, give each layer
+a provider of its own, which tells the host whose task it is. A `SimulatedHost` serves one layer.
+A layer doesn't close the channels that its guest leaves open, so that provider should.
+
 ## The guest's calls
 
 A packet is a byte for the call's number, a byte of flags, and the arguments, big-endian and
@@ -93,7 +97,8 @@ of those takes about 13 ns with tracing off. Blocking, waking and resuming a tas
 together on the simulated host. test/large.stet times these, and a million tasks or objects.
 
 A wait takes time in proportion to its list. Setting an event or freeing a lock also has to pass
-over each wait for all that's ahead in the queue and still held up by something else.
+over each wait for all that's ahead in the queue and still held up by something else. Each transfer
+on the simulated host wakes every task that's blocked on its channel, so thousands of them are slow.
 
 ## What's proved
 
@@ -109,7 +114,8 @@ core/promises.stet says what each call does, and core/invariants.stet what holds
   such a list is always refused. Which error it gets for the list is only tested.
 - **A wait for all** takes each of its objects once if all are ready, and otherwise takes nothing.
   **A wait for any** reports the first ready object in the caller's list, and takes only that one. A
-  wait that blocks, times out or is refused takes nothing.
+  wait that blocks, times out or is refused takes nothing. Whatever releases a sleeping wait for
+  any, a task's end included, leaves nothing ready that's ahead of the object that it reports.
 - **A sleeping task's list is kept intact** by every method of `Layer`, and no object on it is
   reused. The function that releases a sleeper follows the two rules above, and `Layer.resume` gives
   the task the reply that it was released with. This is followed all the way from a packet that sets
@@ -118,7 +124,7 @@ core/promises.stet says what each call does, and core/invariants.stet what holds
   sleepers only through that function is only tested.
 - **Setting a self-resetting event releases at most one waiter,** and wakes at most one task. If it
   releases nobody, the event stays set.
-- **Host error numbers never reach the guest.** If the host fails, the reply's status is that
+- **Host error numbers never reach the guest in a reply.** If the host fails, the reply's status is that
   error's translation, and its value is the count of bytes that the call has moved, which is 0
   unless it's a transfer. The exception is "would block" from a send or a receive, and a transfer's
   value is that count even then. Every number translates to an error status, and no status but `ok`,
@@ -129,6 +135,12 @@ core/promises.stet says what each call does, and core/invariants.stet what holds
   reported add up to its timeout.
 - **Locks.** No wait takes a lock that another task holds. Only its owner can release one, and only
   the last release frees it.
+- **Handles.** Creating an event or a lock always gives a handle that wasn't open, to a new object
+  of the kind and in the state that was asked for. A duplicate names the same object as its
+  original. A handle names one object until it's closed. That a closed one is never issued again is
+  only tested.
+- **A task that's ended in its sleep** is woken on the host, and resuming it returns `:ended` as
+  long as its id names no task. That ids are never issued again is only tested.
 - **The host isn't called** to create an event or a lock, reset an event or duplicate a handle. Nor
   is it for a bad packet, a wait that's invalid, can be met at once or has a timeout of 0, or a set
   or a release that frees no waiter. For `close` and `exit` this is only tested.
@@ -147,14 +159,17 @@ granted that the host ends a sleep when it should, and that the scheduler then r
 
 ## What's only tested
 
-Besides what's named above: the order in which waiters are released, which object a handle names,
-that unused objects are freed, the bytes that streams move and when they block, the functions that
-build packets, the trace's text and the simulated host.
+Besides what's named above: the order in which waiters are released, that unused objects are freed,
+which channel a stream uses, the bytes that streams move and when they block, that a host's error
+leaves the guest's memory alone, the functions that build packets, the trace's text and the simulated
+host.
 
 - Each status's code is compared with a fixed list, since old programs rely on them.
 - Random calls on events and locks are compared with a plain model, including how often they call
   the host. They use up to 60 tasks, lists of up to 24 handles, and timeouts of up to 46 days.
   Others, with streams too, run on a host that fails at random.
+- Random reads and writes of up to 200 KB are compared with a model of a pipe, traced and untraced,
+  along with all of the guest's memory. Each of those channels has one reader and one writer.
 - Queues, lists and recursive holds are tried at sizes up to 1,025, and test/large.stet tries queues
   and lists of a million.
 - The whole reply is checked for each small error number, from each of the host's operations that

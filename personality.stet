@@ -12,7 +12,8 @@ import ./guest { Outcome }
 import ./host { Host, TaskId }
 import ./tracing { Cause, Translation }
 
-// One guest process, whose tasks share its handles.
+// One guest process, whose tasks share its handles. Its task ids are only unique within it, so two
+// layers can't share one provider of Host.
 pub type Layer { kernel: Kernel, is_tracing: Bool = false, translations: List<Translation> = [] }
   // Whatever calls are made, no task is left asleep when it could go on.
   claim @kernel.is_sound()
