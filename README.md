@@ -124,8 +124,8 @@ core/promises.stet says what each call does, and core/invariants.stet what holds
   sleepers only through that function is only tested.
 - **Setting a self-resetting event releases at most one waiter,** and wakes at most one task. If it
   releases nobody, the event stays set.
-- **Host error numbers never reach the guest in a reply.** If the host fails, the reply's status is that
-  error's translation, and its value is the count of bytes that the call has moved, which is 0
+- **Host error numbers never reach the guest in a reply.** If the host fails, the reply's status is
+  that error's translation, and its value is the count of bytes that the call has moved, which is 0
   unless it's a transfer. The exception is "would block" from a send or a receive, and a transfer's
   value is that count even then. Every number translates to an error status, and no status but `ok`,
   which is 0, has a code that could be a host's number or its negation. Which status each number
@@ -147,7 +147,7 @@ core/promises.stet says what each call does, and core/invariants.stet what holds
 - **The decoder** accepts just the packets in the table above, and reads each field as the table
   says. No packet can make it panic or allocate.
 
-What's said here of the host's calls is proved of `Kernel.call` and `Kernel.resume`. `Layer` is
+What's said here of the host's calls is proved of `Kernel.call`, `resume` and `end_task`. `Layer` is
 proved to reach the host only through the kernel and to return its outcome, and the trace's recorder
 to pass on each call and its result. That the recorder leaves a read's bytes alone is only tested.
 
@@ -161,8 +161,8 @@ granted that the host ends a sleep when it should, and that the scheduler then r
 
 Besides what's named above: the order in which waiters are released, that unused objects are freed,
 which channel a stream uses, the bytes that streams move and when they block, that a host's error
-leaves the guest's memory alone, the functions that build packets, the trace's text and the simulated
-host.
+leaves the guest's memory alone, the functions that build packets, the trace's text and the
+simulated host.
 
 - Each status's code is compared with a fixed list, since old programs rely on them.
 - Random calls on events and locks are compared with a plain model, including how often they call
