@@ -1,26 +1,8 @@
 # Notes
 
-## Open questions
-- **Does "calls that needn't block avoid the host entirely" cover every call?** Two kinds of call
-  can't do their job without the host, even when the caller doesn't block. One that releases a
-  sleeping task has to wake it, and one that opens, reads, writes or closes a stream has to use the
-  host's channel. We take the sentence to cover all other calls.
-- **What did the guest's calls look like?** The spec gives no numbers or layouts, so the ones in
-  README.md are invented here, as are the host's error numbers.
-- **Should a self-resetting event go to the next waiter if the one that it released is ended before
-  it runs?** Today the setting is used up, and the other waiters sleep on. That keeps "at most one"
-  to the letter, but a job that was posted this way is never picked up.
-- **Should a wait for all be kept from starving?** Today later waits can take its objects one at a
-  time for ever. Holding them for it would stop that, but then others would wait on a ready object.
-- **Should the layer close a program's streams when it's over?** Today a channel stays open until
-  the guest closes it, even after the last task has ended. The alternative is a `Layer.shut_down`.
-- **Should there be a limit on handles?** Today there's none, so a guest that creates objects in a
-  loop can use up the memory of the program that runs it, at about 55 bytes each. With a limit, it
-  would get `no_resources`, but the spec gives no number.
-- **Will several programs share one host?** Today each layer issues the same task ids, so each needs
-  its own `Host` provider. The alternative is for the caller to choose the ids.
-
 ## Rules that always hold
+The rules about waits cover events, locks, semaphores and tasks, in any mix.
+
 1. A wait for all objects consumes nothing until it can take every one.
 2. A wait for any reports the first ready object in the caller's list, and takes only that one.
 3. Setting a self-resetting event releases at most one waiter.
@@ -31,18 +13,34 @@
 8. A valid wait is accepted, however long its list is, unless the host won't let the task sleep.
 9. A wait doesn't time out until it has slept for its whole timeout.
 10. A status's code never changes, since old programs compare with it.
+11. No unit is lost or made up. A semaphore's count is its first count, plus the amounts accepted,
+    less the waits that took it, and lies between 0 and its limit.
+12. A task's handle is ready just when that task has ended, and from then on its exit code never
+    changes.
 
 ## Other rules
-- Waiters are served oldest first. A wait for all that can't be met is passed over.
+- Waiters are served oldest first. A wait for all that can't be met is passed over, and may starve.
 - A waiter gets its objects during the call that releases it. So a later reset, or a timeout that it
   hasn't been resumed for, doesn't undo that.
+- An event's setting or a semaphore's unit stays used up when its taker ends, even if that task was
+  never resumed.
 - Setting an event that's already set does nothing. Settings aren't counted.
+- A semaphore's limit is at least 1, and at least its first count, or it's `bad_argument`.
+- Any task may post. A post is checked for `bad_handle`, `wrong_type`, `bad_argument` (an amount of
+  0) and `limit_exceeded`, in that order. The limit applies even if sleepers would take the excess.
+- A post's time doesn't grow with its amount, or with the waiters behind the last unit's taker.
 - A wait's whole list is checked, in order, before anything is taken. An empty list is
   `bad_argument`, and so is a wait for all that names one object twice. A stream is `wrong_type`.
 - A packet with too few or too many bytes, an unknown flag, or a stream opened for neither reading
   nor writing is `bad_packet`.
-- A layer's tasks share its handles, which outlive the task that made them.
+- A layer's tasks share its handles, which outlive the task that made them. Handles have no limit.
+- Each layer has its own provider of `Host`. Streams that are left open are the provider's to close.
 - Closing a handle doesn't disturb a call that's blocked on its object, and doesn't release a lock.
-- A task that ends gives up all its locks at once, before any waiter is served.
+- When a task ends, its handles become ready and all its locks are abandoned at once. The waiters on
+  all of these are then served together, oldest first.
+- Opening a task that has ended, or an id that was never issued, is `not_found`. All handles to one
+  task name the same object. A task may open itself, and wait for itself.
+- Closing a task's handle doesn't affect the task. What's kept of an ended task is freed once no
+  handle or wait uses it.
 - A read or a write of 0 bytes succeeds at once, if its handle and its address are good. Neither has
   a timeout. If a write blocks partway, another task's bytes may come between its pieces.
