@@ -74,11 +74,16 @@ unpadded. A handle has 8 bytes, and any other argument has 4. packets.stet build
 | 0x40 | `open_stream` | 1 read, 2 write | channel number | A handle |
 | 0x41 | `read_stream` | | handle, address, size | The bytes read |
 | 0x42 | `write_stream` | | handle, address, size | The bytes written, even on an error |
+| 0x50 | `create_semaphore` | | count, limit | A handle |
+| 0x51 | `post_semaphore` | | handle, amount | The count before |
 
 A task takes a lock by waiting for it. A timeout is in milliseconds: 0 never blocks, and 0xffffffff
 never gives up. A wait for any replies with the position of the object that it took, and a wait for
 all with 0. A wait that takes a lock whose owner has ended has the status `abandoned`, and the
 position of the first such lock. guest.stet lists the statuses and their codes.
+
+A semaphore is ready while its count is above 0, and a wait takes one unit of it. A post that would
+take the count above the limit is `limit_exceeded`, and changes nothing.
 
 | The host's error number | The guest's status |
 |-|-|

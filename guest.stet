@@ -2,7 +2,7 @@
 
 pub module
 
-// Names an event, a lock or a stream. No handle is 0, and none is ever issued twice.
+// Names an event, a lock, a semaphore or a stream. No handle is 0, and none is ever issued twice.
 pub type Handle = distinct u64
 
 // How a call ended. The top bit of `code` marks an error. Apart from `ok`, every code is far from
@@ -19,6 +19,7 @@ pub table Status  | code: u32 {
   bad_handle      | 0x8002_0001
   wrong_type      | 0x8002_0002
   not_owner       | 0x8002_0003
+  limit_exceeded  | 0x8002_0004
   not_found       | 0x8003_0001
   access_denied   | 0x8003_0002
   no_resources    | 0x8003_0003

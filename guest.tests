@@ -11,6 +11,7 @@ const published_codes: List<(Status, u32)> = [
   (:bad_handle, 0x8002_0001),
   (:wrong_type, 0x8002_0002),
   (:not_owner, 0x8002_0003),
+  (:limit_exceeded, 0x8002_0004),
   (:not_found, 0x8003_0001),
   (:access_denied, 0x8003_0002),
   (:no_resources, 0x8003_0003),

@@ -1,4 +1,4 @@
-// The guest's kernel, rebuilt on the host's. Events, locks and their queues all live here, so the
+// The guest's kernel, rebuilt on the host's. Its objects and their queues all live here, so the
 // host is only needed to stop and start tasks.
 //
 // The methods that have a `proved require` are `internal`, which is why this file isn't in core/.
@@ -11,6 +11,7 @@ import ./guest { Handle, Outcome, Reply, Status }
 import ./host { Channel, Host, TaskId, Until }
 import ./core/calls { Buffer, Call, Mode, WaitCall }
 import ./core/queues { Place, Pool, Queue }
+import ./core/semaphores { Semaphore }
 import ./core/slots { Slots }
 import ./core/states { ObjectId, State, TaskSlot }
 
@@ -175,6 +176,9 @@ fn Kernel.execute(edit self, task: TaskSlot, call: Call, edit memory: [u8]) -> O
       return @transfer(task, @plan(:reading, handle, buffer), edit memory)
     :write_stream(handle, buffer) =>
       return @transfer(task, @plan(:writing, handle, buffer), edit memory)
+    :create_semaphore(count, limit) =>
+      u64(@open_handle(@create(:semaphore(Semaphore(count, limit)))))
+    :post_semaphore(handle, amount) => @post_semaphore(@resolve(handle), amount)
   }
 
   :done(Reply { value })

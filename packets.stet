@@ -77,6 +77,21 @@ pub fn write_stream(stream: Handle, address: u32, size: u32) -> List<u8> {
   transfer(0x42, stream, address, size)
 }
 
+// Replies with a handle to a new semaphore. Each wait that takes it lowers its count by 1.
+pub fn create_semaphore(count: u32, limit: u32) -> List<u8> {
+  var packet: List<u8> = [0x50, 0]
+  packet.put_be32(count)
+  packet.put_be32(limit)
+  packet
+}
+
+// Adds to a semaphore's count, unless that would pass its limit. Replies with the count before.
+pub fn post_semaphore(semaphore: Handle, amount: u32) -> List<u8> {
+  var packet = on_handle(0x51, semaphore)
+  packet.put_be32(amount)
+  packet
+}
+
 fn on_handle(number: u8, handle: Handle) -> List<u8> {
   var packet: List<u8> = [number, 0]
   packet.put_be64(u64(handle))

@@ -37,7 +37,11 @@ fn Translation.describe_outcome(self) -> Text {
 fn makes_handle(cause: Cause) -> Bool {
   :call(packet) = cause else return false
   call = calls.decode(packet) catch _ { return false }
-  call is :duplicate(_) | :create_event(_, _) | :create_lock(_) | :open_stream(_, _)
+  call is :duplicate(_)
+    | :create_event(_, _)
+    | :create_lock(_)
+    | :open_stream(_, _)
+    | :create_semaphore(_, _)
 }
 
 fn describe_cause(cause: Cause) -> Text {
@@ -66,6 +70,8 @@ fn describe_call(call: Call) -> Text {
     :open_stream(number, access) => "open_stream({number}, {access})"
     :read_stream(stream, buffer) => "read_stream({describe_transfer(stream, buffer)})"
     :write_stream(stream, buffer) => "write_stream({describe_transfer(stream, buffer)})"
+    :create_semaphore(count, limit) => "create_semaphore({count}, limit {limit})"
+    :post_semaphore(semaphore, amount) => "post_semaphore({handle_name(semaphore)}, {amount})"
   }
 }
 

@@ -19,6 +19,8 @@ pub type Call =
   | open_stream(u32, Access)
   | read_stream(Handle, Buffer)
   | write_stream(Handle, Buffer)
+  | create_semaphore(u32, u32)  // The count, and then the limit.
+  | post_semaphore(Handle, u32)
 
 // A range of the guest's memory, which may be out of bounds.
 pub data Buffer { address: u32, size: u32 }
@@ -75,6 +77,14 @@ pub fn decode(packet: [u8]) -> Call fails Status {
       buffer = Buffer { address: arguments.load_be32(8), size: arguments.load_be32(12) }
       if number == 0x41 { :read_stream(stream, buffer) } else { :write_stream(stream, buffer) }
     }
+    0x50 => {
+      if flags != 0 or arguments.size != 8 { fail :bad_packet }
+      :create_semaphore(arguments.load_be32(0), arguments.load_be32(4))
+    }
+    0x51 => {
+      if arguments.size != 12 { fail :bad_packet }
+      :post_semaphore(decode_handle(flags, arguments[..8]), arguments.load_be32(8))
+    }
     else => fail :unknown_call
   }
 }
@@ -107,6 +117,8 @@ spec fn is_well_formed(packet: [u8]) -> Bool {
     0x30 => flags <= 1 and packet.size >= 10 and packet.size == 10 + 8 * field(packet, 6, 4)
     0x40 => 1 <= flags <= 3 and packet.size == 6
     0x41 | 0x42 => flags == 0 and packet.size == 18
+    0x50 => flags == 0 and packet.size == 10
+    0x51 => flags == 0 and packet.size == 14
     else => false
   }
 }
@@ -128,6 +140,10 @@ spec fn spells(packet: [u8], call: Call) -> Bool {
       number == 0x40 and flags == access.flags and channel == field(packet, 2, 4)
     :read_stream(handle, buffer) => number == 0x41 and has_transfer(packet, handle, buffer)
     :write_stream(handle, buffer) => number == 0x42 and has_transfer(packet, handle, buffer)
+    :create_semaphore(count, limit) =>
+      number == 0x50 and count == field(packet, 2, 4) and limit == field(packet, 6, 4)
+    :post_semaphore(handle, amount) =>
+      number == 0x51 and has_handle(packet, 2, handle) and amount == field(packet, 10, 4)
   }
 }
 

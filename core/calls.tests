@@ -40,6 +40,19 @@ test "each call on a stream has the layout that the README gives" {
   )
 }
 
+test "each call on a semaphore has the layout that the README gives" {
+  expect_layout(
+    packets.create_semaphore(3, limit: 258),
+    [0x50, 0, 0, 0, 0, 3, 0, 0, 1, 2],
+    :create_semaphore(3, 258),
+  )
+  expect_layout(
+    packets.post_semaphore(sample, 258),
+    [0x51, 0, 1, 2, 3, 4, 5, 6, 7, 8, 0, 0, 1, 2],
+    :post_semaphore(sample, 258),
+  )
+}
+
 fn expect_layout(packed: [u8], bytes: [u8], call: Call) {
   expect packed == bytes
   expect decode(bytes) == call
@@ -70,6 +83,8 @@ const samples: List<(List<u8>, u8)> = [
   (packets.open_stream(7, :read_write), 7),
   (packets.read_stream(sample, 0, 1), 1),
   (packets.write_stream(sample, 0, 1), 1),
+  (packets.create_semaphore(0, limit: 1), 1),
+  (packets.post_semaphore(sample, 1), 1),
 ]
 
 test "a packet that's cut short, is too long or has an unknown flag is refused" {

@@ -37,10 +37,12 @@ pub spec fn Kernel.has_carried_out(
     } else {
       @has_refused(before, outcome)
     }
+    :post_semaphore(_, _) => outcome is :done(_)
     :close(_)
       | :duplicate(_)
       | :create_event(_, _)
       | :create_lock(_)
+      | :create_semaphore(_, _)
       | :open_stream(_, _)
       | :read_stream(_, _)
       | :write_stream(_, _) => @keeps_other_tasks(before, task) and @keeps_objects_in_use(before)
@@ -68,6 +70,14 @@ pub spec fn Kernel.has_updated_handles(
       and before.references_to(id) == 0
       and @states.get(id) is some(:stream(_, allowed))
       and allowed == access
+    :create_semaphore(count, limit) if limit > 0 and count <= limit => @newly_named(before, outcome)
+        is some(id)
+      and before.references_to(id) == 0
+      and @states.get(id) is some(:semaphore(semaphore))
+      and semaphore.count == count
+      and semaphore.limit == limit
+    :create_semaphore(_, _) =>
+      outcome == :done(Reply { status: :bad_argument }) and @keeps_handles(before)
     :duplicate(_) | :close(_) => is_error(outcome) and @keeps_handles(before)
     else => @keeps_handles(before)
   }
@@ -246,10 +256,14 @@ spec fn avoids_host() -> Bool {
 // Whether a call had a reason to use the host. An exit or a close is taken to have one.
 spec fn Kernel.needed_host(self, before: Kernel, task: TaskSlot, call: Call) -> Bool {
   match call {
-    :duplicate(_) | :create_event(_, _) | :reset_event(_) | :create_lock(_) => false
+    :duplicate(_)
+      | :create_event(_, _)
+      | :reset_event(_)
+      | :create_lock(_)
+      | :create_semaphore(_, _) => false
     :wait(wait) =>
       before.is_valid_wait(wait) and not before.can_meet(wait, task) and wait.timeout != 0s
-    :set_event(_) | :release_lock(_) => @has_released_anyone(before)
+    :set_event(_) | :release_lock(_) | :post_semaphore(_, _) => @has_released_anyone(before)
     :exit | :close(_) | :open_stream(_, _) | :read_stream(_, _) | :write_stream(_, _) => true
   }
 }

@@ -3,6 +3,7 @@
 import ../guest { Reply, Status }
 import ../host { Channel }
 import ../packets { Access, Reset }
+import ./semaphores { Semaphore }
 
 // An object's position in the list of states.
 pub type ObjectId = u32
@@ -19,18 +20,21 @@ pub type State =
   | abandoned_lock  // Its owner ended, and nobody has taken it since.
   | held_lock(TaskSlot, Depth)
   | stream(Channel, Access)
+  | semaphore(Semaphore)
 
 pub fn State.is_ready(self, task: TaskSlot) -> Bool {
   // Other claims use this function, so they wouldn't notice a slip in it.
   claim result
     == (self is :event(_, true) | :free_lock | :abandoned_lock
-      or (self is :held_lock(owner, _) and owner == task))
+      or (self is :held_lock(owner, _) and owner == task)
+      or (self is :semaphore(semaphore) and semaphore.count > 0))
 
   match self {
     :event(_, is_set) => is_set
     :free_lock | :abandoned_lock => true
     :held_lock(owner, _) => owner == task
     :stream(_, _) => false
+    :semaphore(semaphore) => semaphore.count > 0
   }
 }
 
@@ -43,6 +47,7 @@ pub fn State.taken_by(self, task: TaskSlot) -> State {
     :event(:manual, _) | :stream(_, _) => self
     :free_lock | :abandoned_lock => :held_lock(task, 1)
     :held_lock(owner, depth) => :held_lock(owner, depth + 1)
+    :semaphore(semaphore) => :semaphore(semaphore.less_one())
   }
 }
 
@@ -76,8 +81,19 @@ pub fn State.release(edit self, task: TaskSlot) -> Int fails Status {
       depth - 1
     }
     :held_lock(_, _) | :free_lock | :abandoned_lock => fail :not_owner
-    :event(_, _) | :stream(_, _) => fail :wrong_type
+    :event(_, _) | :stream(_, _) | :semaphore(_) => fail :wrong_type
   }
+}
+
+// Adds units to a semaphore, and returns its count before.
+pub fn State.post(edit self, amount: u32) -> u32 fails Status {
+  :semaphore(semaphore) = self else fail :wrong_type
+  self = :semaphore(semaphore.plus(amount))
+  semaphore.count
+}
+
+pub fn State.is_out_of_units(self) -> Bool {
+  self is :semaphore(semaphore) and semaphore.count == 0
 }
 
 // Takes the first of the wanted objects that's ready, and replies with its position.
@@ -191,6 +207,9 @@ spec fn is_taken(before: State, after: State, task: TaskSlot) -> Bool {
     :free_lock | :abandoned_lock => after == :held_lock(task, 1)
     :held_lock(owner, depth) =>
       after is :held_lock(same, deeper) and same == owner and deeper == depth + 1
+    :semaphore(semaphore) => after is :semaphore(rest)
+      and rest.count == semaphore.count - 1
+      and rest.limit == semaphore.limit
   }
 }
 

@@ -15,7 +15,7 @@ spec fn Kernel.can_meet(self, call: WaitCall, task: TaskSlot) -> Bool {
   }
 }
 
-// A list has at least one handle, and only events and locks. A wait for all names none twice.
+// A list has at least one handle, and no stream. A wait for all names none twice.
 spec fn Kernel.is_valid_wait(self, call: WaitCall) -> Bool {
   call.count() > 0 and every position in 0..call.count() {
     @object_named(call.handle(position)) is some(id)

@@ -276,6 +276,15 @@ fn Kernel.set_event(edit self, id: ObjectId) -> Bool fails Status {
   false
 }
 
+// Returns the count before. If that wasn't 0, the waiters are held up by something else.
+fn Kernel.post_semaphore(edit self, id: ObjectId, amount: u32) -> u32 fails Status {
+  proved require @is_sound()
+
+  count = @states[id].post(amount)
+  if count == 0 { @release_every_waiter(id) }
+  count
+}
+
 // Releases the task that has waited longest, of those whose waits can now be met.
 fn Kernel.release_first_waiter(edit self, id: ObjectId) {
   proved require @is_consistent() and @strands_nobody_without(id) and id < @states.size
@@ -310,6 +319,7 @@ fn Kernel.release_first_waiter(edit self, id: ObjectId) {
   }
 }
 
+// Releases each task whose wait can now be met, oldest first, until a semaphore's units run out.
 fn Kernel.release_every_waiter(edit self, id: ObjectId) {
   proved require @is_consistent() and @strands_nobody_without(id) and id < @states.size
   proved require @states[id] is :event(:manual, true)
@@ -332,6 +342,7 @@ fn Kernel.release_every_waiter(edit self, id: ObjectId) {
     invariant @has_woken_the_released(old self)
     invariant @skips_nothing_ready(old self)
 
+    if @states[id].is_out_of_units() { return }
     cursor = @waiters.next(place)  // A task that's released gives up its place.
     prove if cursor is some(next) { @waiters.item(next) != @waiters.item(place) }
     spec before = self
