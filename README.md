@@ -58,13 +58,16 @@ A layer doesn't close the channels that its guest leaves open, so that provider 
 ## The guest's calls
 
 A packet is a byte for the call's number, a byte of flags, and the arguments, big-endian and
-unpadded. A handle has 8 bytes, and any other argument has 4. packets.stet builds each of them.
+unpadded. A handle or a task id has 8 bytes, and any other argument has 4. packets.stet builds them.
 
 | Number | Call | Flags | Arguments | The reply's value |
 |-|-|-|-|-|
 | 0x01 | `exit` | | | There's no reply |
 | 0x02 | `close` | | handle | 0 |
 | 0x03 | `duplicate` | | handle | A handle |
+| 0x04 | `open_task` | | task id | A handle |
+| 0x05 | `exit_with` | | code | There's no reply |
+| 0x06 | `exit_code` | | handle | The code |
 | 0x10 | `create_event` | 1 manual, 2 set | | A handle |
 | 0x11 | `set_event` | | handle | 1 if it was set before |
 | 0x12 | `reset_event` | | handle | 1 if it was set before |
@@ -84,6 +87,10 @@ position of the first such lock. guest.stet lists the statuses and their codes.
 
 A semaphore is ready while its count is above 0, and a wait takes one unit of it. A post that would
 take the count above the limit is `limit_exceeded`, and changes nothing.
+
+`open_task` takes an id from `start_task`. Its handle is ready from when that task ends, and a wait
+takes nothing from it. `exit_code` replies `ok` with the task's code, which is 0 after `exit`. It
+replies `still_running` if the task hasn't ended, and `stopped` if `Layer.end_task` ended it.
 
 | The host's error number | The guest's status |
 |-|-|

@@ -2,7 +2,8 @@
 
 pub module
 
-// Names an event, a lock, a semaphore or a stream. No handle is 0, and none is ever issued twice.
+// Names an event, a lock, a semaphore, a task or a stream. No handle is 0, and none is ever issued
+// twice.
 pub type Handle = distinct u64
 
 // How a call ended. The top bit of `code` marks an error. Apart from `ok`, every code is far from
@@ -12,6 +13,8 @@ pub table Status  | code: u32 {
   abandoned       | 0x4000_0001
   timed_out       | 0x4000_0002
   end_of_stream   | 0x4000_0003
+  still_running   | 0x4000_0004
+  stopped         | 0x4000_0005
   unknown_call    | 0x8001_0001
   bad_packet      | 0x8001_0002
   bad_argument    | 0x8001_0003

@@ -4,6 +4,8 @@ const published_codes: List<(Status, u32)> = [
   (:abandoned, 0x4000_0001),
   (:timed_out, 0x4000_0002),
   (:end_of_stream, 0x4000_0003),
+  (:still_running, 0x4000_0004),
+  (:stopped, 0x4000_0005),
   (:unknown_call, 0x8001_0001),
   (:bad_packet, 0x8001_0002),
   (:bad_argument, 0x8001_0003),
@@ -28,9 +30,9 @@ test "each status has a code of its own" {
   expect Set.of(Status.all.map(status => status.code)).size == Status.all.size
 }
 
-test "a timeout, an abandoned lock and the end of a stream aren't errors" {
+test "a timeout, an abandoned lock, a stream's end and a task with no exit code aren't errors" {
   others = Status.all.filter(status => not status.is_error())
-  expect others == [:ok, :abandoned, :timed_out, :end_of_stream]
+  expect others == [:ok, :abandoned, :timed_out, :end_of_stream, :still_running, :stopped]
 }
 
 expect Reply { value: 7 }.handle() == Handle(7)

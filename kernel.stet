@@ -5,7 +5,7 @@
 // If they were `pub`, each program that imports the package would have to prove them again.
 
 part core/abandoning, core/handles, core/invariants, core/locks, core/promises, core/streams
-part core/terms, core/waits
+part core/task_handles, core/terms, core/waits
 
 import ./guest { Handle, Outcome, Reply, Status }
 import ./host { Channel, Host, TaskId, Until }
@@ -13,7 +13,7 @@ import ./core/calls { Buffer, Call, Mode, WaitCall }
 import ./core/queues { Place, Pool, Queue }
 import ./core/semaphores { Semaphore }
 import ./core/slots { Slots }
-import ./core/states { ObjectId, State, TaskSlot }
+import ./core/states { Ending, ObjectId, State, TaskSlot }
 
 pub type Kernel {
   tasks: Slots<Task> = Slots.new(),
@@ -29,7 +29,12 @@ pub type Kernel {
   waits_begun: Int = 0,
 }
 
-type Task { activity: Activity = :running, wait: Wait = Wait {}, held_locks: Queue = Queue.new() }
+type Task {
+  activity: Activity = :running,
+  wait: Wait = Wait {},
+  held_locks: Queue = Queue.new(),
+  object: ObjectId? = none,  // What the handles to this task name.
+}
 
 type Activity =
   | running
@@ -51,7 +56,7 @@ internal fn Kernel.start_task(edit self) -> TaskId {
   TaskId(@tasks.insert(Task {}))
 }
 
-internal fn Kernel.end_task(edit self, task: TaskSlot) {
+internal fn Kernel.end_task(edit self, task: TaskSlot, ending: Ending) {
   proved require @is_sound()
   claim @is_sound()
   claim @activity_of(task) is none and @only_releases_others(old self, task)
@@ -75,7 +80,7 @@ internal fn Kernel.end_task(edit self, task: TaskSlot) {
     }
   }
 
-  @abandon_locks(task)
+  @announce_end(task, ending)
   _ = @tasks.remove(u64(@id_of(task)))
 }
 
@@ -154,7 +159,7 @@ fn Kernel.execute(edit self, task: TaskSlot, call: Call, edit memory: [u8]) -> O
 
   value: u64 = match call {
     :exit => {
-      @end_task(task)
+      @end_task(task, :exited(0))
       return :ended
     }
     :close(handle) => {
@@ -162,6 +167,12 @@ fn Kernel.execute(edit self, task: TaskSlot, call: Call, edit memory: [u8]) -> O
       0
     }
     :duplicate(handle) => u64(@open_handle(@resolve(handle)))
+    :open_task(id) => u64(@open_task(id))
+    :exit_with(code) => {
+      @end_task(task, :exited(code))
+      return :ended
+    }
+    :exit_code(handle) => return :done(@states[@resolve(handle)].exit_code())
     :create_event(reset, is_set) => u64(@open_handle(@create(:event(reset, is_set))))
     :set_event(handle) => u64(Int(@set_event(@resolve(handle))))
     :reset_event(handle) => u64(Int(@states[@resolve(handle)].change_event(false)))

@@ -16,7 +16,7 @@ test "whatever the host refuses, no task is stranded, and nothing leaks" (seed: 
     which = rng.below(5)
     task = kernel.find_task(tasks[which]) else panic("a task that ends is replaced")
     if rng.below(10) == 0 {
-      kernel.end_task(task)
+      kernel.end_task(task, :stopped)
       tasks[which] = kernel.start_task()
     } else if kernel.is_blocked(task) {
       Host.advance(1ms)
@@ -37,7 +37,7 @@ test "whatever the host refuses, no task is stranded, and nothing leaks" (seed: 
   }
 
   for id in tasks {
-    kernel.end_task(kernel.find_task(id) else panic("it hasn't ended"))
+    kernel.end_task(kernel.find_task(id) else panic("it hasn't ended"), :stopped)
   }
 
   expect kernel.vacant_objects.sorted() == List.filled_by(kernel.objects.size, id => u32(id))

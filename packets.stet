@@ -6,6 +6,7 @@
 pub module
 
 import ./guest { Handle }
+import ./host { TaskId }
 
 // The timeout of a wait that never gives up.
 pub const infinite: u32 = 0xffff_ffff
@@ -20,13 +21,30 @@ pub table Access | flags: u8 {
   read_write     | 3
 }
 
-// Ends the calling task, and abandons the locks that it holds.
+// Ends the calling task with the code 0, and abandons the locks that it holds.
 pub fn exit() -> List<u8> { [0x01, 0] }
 
 pub fn close(handle: Handle) -> List<u8> { on_handle(0x02, handle) }
 
 // Replies with a second handle to the same object.
 pub fn duplicate(handle: Handle) -> List<u8> { on_handle(0x03, handle) }
+
+// Replies with a handle to a task that hasn't ended. The handle is ready from when it does.
+pub fn open_task(task: TaskId) -> List<u8> {
+  var packet: List<u8> = [0x04, 0]
+  packet.put_be64(u64(task))
+  packet
+}
+
+// Like `exit`, but with a code of the caller's choice.
+pub fn exit_with(code: u32) -> List<u8> {
+  var packet: List<u8> = [0x05, 0]
+  packet.put_be32(code)
+  packet
+}
+
+// Replies with a task's code, or else that it's `still_running` or was `stopped` from outside.
+pub fn exit_code(task: Handle) -> List<u8> { on_handle(0x06, task) }
 
 // Replies with a handle to a new event.
 pub fn create_event(reset: Reset, is_set: Bool = false) -> List<u8> {

@@ -39,7 +39,7 @@ pub fn Layer.new() -> Layer { Layer { kernel: Kernel.new() } }
 pub fn Layer.start_task(edit self) -> TaskId { @kernel.start_task() }
 
 // Ends a task, even one that's blocked, and abandons its locks. If it's asleep, the host is told to
-// wake it, and resuming it then returns `:ended`.
+// wake it, and resuming it then returns `:ended`. Its handles report that it was `stopped`.
 pub fn Layer.end_task(edit self, task: TaskId) fails Misuse uses Host {
   claim if (old @kernel).find_task(task) is some(slot) {
     succeeds and @kernel.only_releases_others(old @kernel, slot)
@@ -49,10 +49,10 @@ pub fn Layer.end_task(edit self, task: TaskId) fails Misuse uses Host {
   claim Kernel.end_task.calls.size == Int(succeeds)
 
   slot = @kernel.find_task(task) else fail :no_such_task
-  if not @is_tracing { return @kernel.end_task(slot) }
+  if not @is_tracing { return @kernel.end_task(slot, :stopped) }
 
   var recording = Recorder {}
-  with Host = edit recording { @kernel.end_task(slot) }
+  with Host = edit recording { @kernel.end_task(slot, :stopped) }
   @record(task, :end_task, recording, :ended)
 }
 

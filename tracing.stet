@@ -38,6 +38,7 @@ fn makes_handle(cause: Cause) -> Bool {
   :call(packet) = cause else return false
   call = calls.decode(packet) catch _ { return false }
   call is :duplicate(_)
+    | :open_task(_)
     | :create_event(_, _)
     | :create_lock(_)
     | :open_stream(_, _)
@@ -57,6 +58,9 @@ fn describe_call(call: Call) -> Text {
     :exit => "exit()"
     :close(handle) => "close({handle_name(handle)})"
     :duplicate(handle) => "duplicate({handle_name(handle)})"
+    :open_task(task) => "open_task({recorder.task_name(task)})"
+    :exit_with(code) => "exit_with({code})"
+    :exit_code(task) => "exit_code({handle_name(task)})"
     :create_event(reset, is_set) => "create_event({reset}, {if is_set { "set" } else { "unset" }})"
     :set_event(event) => "set_event({handle_name(event)})"
     :reset_event(event) => "reset_event({handle_name(event)})"

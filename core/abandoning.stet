@@ -1,26 +1,31 @@
-// Hands on the locks of a task that has ended.
+// Serves those who wait for a task that has ended, or for its locks.
 //
-// They all become ready at once, since a waiter may want several of them. Their queues are then
+// These all become ready at once, since a waiter may want several of them. Their queues are then
 // walked together, so that the oldest waiter in any of them is always tried next.
 
 part of kernel
 
-// A walk through one abandoned lock's queue.
+// A walk through the queue of the ended task's object, or of one abandoned lock.
 data Offer {
-  lock: ObjectId,
+  object: ObjectId,
   passed: Place? = none,  // The last waiter that was passed over. Those never leave the queue.
   turn: Int = 0,          // The next waiter's wait has at least this number.
 }
 
 fn is_earlier(a: Offer, b: Offer) -> Bool { a.turn < b.turn }
 
-fn Kernel.abandon_locks(edit self, task: TaskSlot) {
+fn Kernel.announce_end(edit self, task: TaskSlot, ending: Ending) {
   proved require @is_sound()
   claim @is_sound() and @only_releases(old self)
   claim @has_woken_the_released(old self)
   claim @skips_nothing_ready(old self)
 
   var offers = @give_up_locks(task)
+  if @task(task).object.take() is some(object) {
+    @states[object] = :ended_task(ending)
+    offers.push(Offer { object }, is_earlier)
+  }
+
   while offers.pop(is_earlier) is some(offer) {
     invariant @is_consistent() and @only_releases(old self)
     invariant @has_woken_the_released(old self)
@@ -44,20 +49,20 @@ fn Kernel.give_up_locks(edit self, task: TaskSlot) -> Heap<Offer> {
     invariant @is_consistent() and @keeps_tasks(old self)
     invariant @strands_nobody_but_for(offers.items())
     invariant every offer in offers.items() {
-      offer.passed is none and @states.get(offer.lock) is some(:abandoned_lock)
+      offer.passed is none and @states.get(offer.object) is some(:abandoned_lock)
     }
 
     lock = @held_locks.item(place)
     @remove_from_held(task, lock)
     @states[lock] = :abandoned_lock
-    if not @objects[lock].waiters.is_empty() { offers.push(Offer { lock }, is_earlier) }
+    if not @objects[lock].waiters.is_empty() { offers.push(Offer { object: lock }, is_earlier) }
   }
 
   offers
 }
 
-// Tries the lock's next waiter if it's that one's turn. Returns none once the lock has been taken,
-// or its queue has run out.
+// Tries the object's next waiter if it's that one's turn. Returns none once a lock has been taken,
+// or the queue has run out.
 fn Kernel.advance_offer(edit self, offer: Offer) -> Offer? {
   proved require @is_consistent() and @is_valid_offer(offer)
   claim @is_consistent() and @only_releases(old self)
@@ -69,16 +74,16 @@ fn Kernel.advance_offer(edit self, offer: Offer) -> Offer? {
   }
 
   claim if result is some(rest) {
-    rest.lock == offer.lock and @is_valid_offer(rest)
+    rest.object == offer.object and @is_valid_offer(rest)
   } else {
-    @helps_nobody(offer.lock)
+    @helps_nobody(offer.object)
   }
 
-  if @states[offer.lock] is not :abandoned_lock { return none }
+  if @states[offer.object] is not :abandoned_lock | :ended_task(_) { return none }
   next = if offer.passed is some(last) {
     @waiters.next(last)
   } else {
-    @objects[offer.lock].waiters.first
+    @objects[offer.object].waiters.first
   }
 
   place = try next
@@ -93,15 +98,15 @@ fn Kernel.advance_offer(edit self, offer: Offer) -> Offer? {
 // The lock is still abandoned or has gone to a task that was released, and those whom the walk has
 // passed can't go on.
 spec fn Kernel.is_valid_offer(self, offer: Offer) -> Bool {
-  offer.lock < @states.size
-    and (@states[offer.lock] is :abandoned_lock or every task: TaskSlot {
-      if @is_waiting(task) { not @can_take(offer.lock, task) }
+  offer.object < @states.size
+    and (@states[offer.object] is :abandoned_lock or every task: TaskSlot {
+      if @is_waiting(task) { not @can_take(offer.object, task) }
     })
     and if offer.passed is some(last) {
       @waiters.entry(last) is some(entry)
-        and entry.queue == offer.lock
+        and entry.queue == offer.object
         and not @can_go_on(entry.item)
-        and @has_served(offer.lock, last)
+        and @has_served(offer.object, last)
     }
 }
 
@@ -119,7 +124,7 @@ spec fn Kernel.strands_nobody_but_for(self, offers: [Offer]) -> Bool {
 }
 
 spec fn is_on_offer(id: ObjectId, offers: [Offer]) -> Bool {
-  any offer in offers { offer.lock == id }
+  any offer in offers { offer.object == id }
 }
 
 // No waiting task that could take the lock can go on.

@@ -4,12 +4,16 @@
 must not panic
 
 import ../guest { Handle, Status }
+import ../host { TaskId }
 import ../packets { Access, Reset }
 
 pub type Call =
   | exit
   | close(Handle)
   | duplicate(Handle)
+  | open_task(TaskId)
+  | exit_with(u32)
+  | exit_code(Handle)
   | create_event(Reset, Bool)
   | set_event(Handle)
   | reset_event(Handle)
@@ -54,6 +58,15 @@ pub fn decode(packet: [u8]) -> Call fails Status {
     }
     0x02 => :close(decode_handle(flags, arguments))
     0x03 => :duplicate(decode_handle(flags, arguments))
+    0x04 => {
+      if flags != 0 or arguments.size != 8 { fail :bad_packet }
+      :open_task(TaskId(arguments.load_be64(0)))
+    }
+    0x05 => {
+      if flags != 0 or arguments.size != 4 { fail :bad_packet }
+      :exit_with(arguments.load_be32(0))
+    }
+    0x06 => :exit_code(decode_handle(flags, arguments))
     0x10 => {
       if flags > 3 or not arguments.is_empty() { fail :bad_packet }
       :create_event(if (flags & 1) == 0 { :automatic } else { :manual }, (flags & 2) != 0)
@@ -111,7 +124,8 @@ spec fn is_well_formed(packet: [u8]) -> Bool {
   [number, flags, ..] = packet else return false
   match number {
     0x01 => flags == 0 and packet.size == 2
-    0x02 | 0x03 | 0x11 | 0x12 | 0x21 => flags == 0 and packet.size == 10
+    0x02 | 0x03 | 0x04 | 0x06 | 0x11 | 0x12 | 0x21 => flags == 0 and packet.size == 10
+    0x05 => flags == 0 and packet.size == 6
     0x10 => flags <= 3 and packet.size == 2
     0x20 => flags <= 1 and packet.size == 2
     0x30 => flags <= 1 and packet.size >= 10 and packet.size == 10 + 8 * field(packet, 6, 4)
@@ -129,6 +143,9 @@ spec fn spells(packet: [u8], call: Call) -> Bool {
     :exit => number == 0x01
     :close(handle) => number == 0x02 and has_handle(packet, 2, handle)
     :duplicate(handle) => number == 0x03 and has_handle(packet, 2, handle)
+    :open_task(id) => number == 0x04 and u64(id) == field(packet, 2, 8)
+    :exit_with(code) => number == 0x05 and code == field(packet, 2, 4)
+    :exit_code(handle) => number == 0x06 and has_handle(packet, 2, handle)
     :create_event(reset, is_set) =>
       number == 0x10 and flags == Int(reset is :manual) + 2 * Int(is_set)
     :set_event(handle) => number == 0x11 and has_handle(packet, 2, handle)

@@ -53,6 +53,13 @@ test "each call on a semaphore has the layout that the README gives" {
   )
 }
 
+test "each call on a task has the layout that the README gives" {
+  task = TaskId(u64(sample))
+  expect_layout(packets.open_task(task), [0x04, 0, 1, 2, 3, 4, 5, 6, 7, 8], :open_task(task))
+  expect_layout(packets.exit_with(258), [0x05, 0, 0, 0, 1, 2], :exit_with(258))
+  expect_layout(packets.exit_code(sample), [0x06, 0, 1, 2, 3, 4, 5, 6, 7, 8], :exit_code(sample))
+}
+
 fn expect_layout(packed: [u8], bytes: [u8], call: Call) {
   expect packed == bytes
   expect decode(bytes) == call
@@ -74,6 +81,9 @@ const samples: List<(List<u8>, u8)> = [
   (packets.exit(), 1),
   (packets.close(sample), 1),
   (packets.duplicate(sample), 1),
+  (packets.open_task(9), 1),
+  (packets.exit_with(7), 1),
+  (packets.exit_code(sample), 1),
   (packets.create_event(:manual), 4),
   (packets.set_event(sample), 1),
   (packets.reset_event(sample), 1),

@@ -61,5 +61,6 @@ fn Kernel.drop_reference(edit self, id: ObjectId) {
   if @objects[id].references > 0 { return }
   if @states[id] is :held_lock(owner, _) { @remove_from_held(owner, id) }
   if @states[id] is :stream(channel, _) { Host.close(channel) }
+  if @states[id] is :live_task(task) { @task(task).object = none }
   @vacant_objects.push(id)
 }

@@ -12,7 +12,7 @@ pub spec fn Kernel.has_carried_out(
   outcome: Outcome,
 ) -> Bool {
   @has_left_task(task, outcome) and @only_releases_others(before, task) and match call {
-    :exit => outcome is :ended
+    :exit | :exit_with(_) => outcome is :ended
     :wait(wait) => @keeps_other_tasks(before, task)
       and @keeps_handles(before)
       and @has_waited(before, task, wait, outcome)
@@ -40,6 +40,8 @@ pub spec fn Kernel.has_carried_out(
     :post_semaphore(_, _) => outcome is :done(_)
     :close(_)
       | :duplicate(_)
+      | :open_task(_)
+      | :exit_code(_)
       | :create_event(_, _)
       | :create_lock(_)
       | :create_semaphore(_, _)
@@ -257,6 +259,8 @@ spec fn avoids_host() -> Bool {
 spec fn Kernel.needed_host(self, before: Kernel, task: TaskSlot, call: Call) -> Bool {
   match call {
     :duplicate(_)
+      | :open_task(_)
+      | :exit_code(_)
       | :create_event(_, _)
       | :reset_event(_)
       | :create_lock(_)
@@ -264,7 +268,12 @@ spec fn Kernel.needed_host(self, before: Kernel, task: TaskSlot, call: Call) -> 
     :wait(wait) =>
       before.is_valid_wait(wait) and not before.can_meet(wait, task) and wait.timeout != 0s
     :set_event(_) | :release_lock(_) | :post_semaphore(_, _) => @has_released_anyone(before)
-    :exit | :close(_) | :open_stream(_, _) | :read_stream(_, _) | :write_stream(_, _) => true
+    :exit
+      | :exit_with(_)
+      | :close(_)
+      | :open_stream(_, _)
+      | :read_stream(_, _)
+      | :write_stream(_, _) => true
   }
 }
 

@@ -14,6 +14,9 @@ pub type TaskSlot = distinct u32
 // How many times a lock's owner has taken it.
 pub type Depth = Int where it >= 1
 
+// A task either exits with a code, or is stopped from outside.
+pub type Ending = exited(u32) | stopped
+
 pub type State =
   | event(Reset, Bool)  // The Bool says whether it's set.
   | free_lock
@@ -21,19 +24,21 @@ pub type State =
   | held_lock(TaskSlot, Depth)
   | stream(Channel, Access)
   | semaphore(Semaphore)
+  | live_task(TaskSlot)
+  | ended_task(Ending)
 
 pub fn State.is_ready(self, task: TaskSlot) -> Bool {
   // Other claims use this function, so they wouldn't notice a slip in it.
   claim result
-    == (self is :event(_, true) | :free_lock | :abandoned_lock
+    == (self is :event(_, true) | :free_lock | :abandoned_lock | :ended_task(_)
       or (self is :held_lock(owner, _) and owner == task)
       or (self is :semaphore(semaphore) and semaphore.count > 0))
 
   match self {
     :event(_, is_set) => is_set
-    :free_lock | :abandoned_lock => true
+    :free_lock | :abandoned_lock | :ended_task(_) => true
     :held_lock(owner, _) => owner == task
-    :stream(_, _) => false
+    :stream(_, _) | :live_task(_) => false
     :semaphore(semaphore) => semaphore.count > 0
   }
 }
@@ -44,7 +49,7 @@ pub fn State.taken_by(self, task: TaskSlot) -> State {
 
   match self {
     :event(:automatic, _) => :event(:automatic, false)
-    :event(:manual, _) | :stream(_, _) => self
+    :event(:manual, _) | :stream(_, _) | :live_task(_) | :ended_task(_) => self
     :free_lock | :abandoned_lock => :held_lock(task, 1)
     :held_lock(owner, depth) => :held_lock(owner, depth + 1)
     :semaphore(semaphore) => :semaphore(semaphore.less_one())
@@ -81,7 +86,8 @@ pub fn State.release(edit self, task: TaskSlot) -> Int fails Status {
       depth - 1
     }
     :held_lock(_, _) | :free_lock | :abandoned_lock => fail :not_owner
-    :event(_, _) | :stream(_, _) | :semaphore(_) => fail :wrong_type
+    :event(_, _) | :stream(_, _) | :semaphore(_) | :live_task(_) | :ended_task(_) =>
+      fail :wrong_type
   }
 }
 
@@ -94,6 +100,15 @@ pub fn State.post(edit self, amount: u32) -> u32 fails Status {
 
 pub fn State.is_out_of_units(self) -> Bool {
   self is :semaphore(semaphore) and semaphore.count == 0
+}
+
+pub fn State.exit_code(self) -> Reply fails Status {
+  match self {
+    :live_task(_) => Reply { status: :still_running }
+    :ended_task(:exited(code)) => Reply { value: code }
+    :ended_task(:stopped) => Reply { status: :stopped }
+    else => fail :wrong_type
+  }
 }
 
 // Takes the first of the wanted objects that's ready, and replies with its position.
@@ -203,7 +218,7 @@ fn find_unready(states: [State], wanted: [ObjectId], task: TaskSlot, start: Size
 spec fn is_taken(before: State, after: State, task: TaskSlot) -> Bool {
   match before {
     :event(:automatic, _) => after is :event(:automatic, false)
-    :event(:manual, _) | :stream(_, _) => after == before
+    :event(:manual, _) | :stream(_, _) | :live_task(_) | :ended_task(_) => after == before
     :free_lock | :abandoned_lock => after == :held_lock(task, 1)
     :held_lock(owner, depth) =>
       after is :held_lock(same, deeper) and same == owner and deeper == depth + 1

@@ -83,3 +83,22 @@ test "the trace shows a host's error number beside the status that it became" {
   _ = sim.call(ann, packets.exit())
   expect sim.layer.take_trace().is_empty()
 }
+
+test "the trace shows calls on semaphores and tasks" {
+  var sim = Simulator {}
+  (ann, bo) = (sim.layer.start_task(), sim.layer.start_task())
+  sim.layer.set_tracing(true)
+  jobs = make(edit sim, ann, packets.create_semaphore(0, limit: 5))
+  for _ in 0..2 { _ = sim.call(ann, packets.post_semaphore(jobs, 3)) }
+  worker = make(edit sim, ann, packets.open_task(bo))
+  _ = sim.call(bo, packets.exit_with(7))
+  _ = sim.call(ann, packets.exit_code(worker))
+  expect take_text(edit sim) == """
+    task 0: create_semaphore(0, limit 5) -> ok, #0
+    task 0: post_semaphore(#0, 3) -> ok, 0
+    task 0: post_semaphore(#0, 3) -> limit_exceeded (0x80020004), 0
+    task 0: open_task(task 1) -> ok, #1
+    task 1: exit_with(7) -> ended
+    task 0: exit_code(#1) -> ok, 7
+    """
+}
