@@ -24,7 +24,9 @@ test "whatever the host refuses, no task is stranded, and nothing leaks" (seed: 
       woken = kernel.find_task(wakeup.task) else continue
       expect_no_errno(kernel.resume(woken, wakeup.slept, edit memory))
     } else {
-      outcome = kernel.call(task, random_packet(edit rng, handles.last_items(5)), edit memory)
+      packet = random_packet(edit rng, handles.last_items(5), tasks)
+      outcome = kernel.call(task, packet, edit memory)
+      if outcome is :ended { tasks[which] = kernel.start_task() }
       expect_no_errno(outcome)
       if outcome is :done(reply) and reply.value >= 1 << 32 { handles.push(Handle(reply.value)) }
     }
@@ -45,6 +47,22 @@ test "whatever the host refuses, no task is stranded, and nothing leaks" (seed: 
   expect Host.open_count() == 0 and Host.time_to_next_deadline() is none
 }
 
+test "an ended task's object is freed by whichever lets go last, a handle or a wait"
+    with Host = SimulatedHost() {
+  var kernel = Kernel.new(), memory = List<u8>()
+  (ann, worker) = (kernel.start_task(), kernel.start_task())
+  (some(waiting), some(ending)) =
+    (kernel.find_task(ann), kernel.find_task(worker)) else panic("neither has ended")
+  handle = kernel.open_task(worker)
+  expect kernel.call(each(waiting, ending), packets.wait_any([handle]), edit memory) == :blocked
+
+  is_closed_first = each(false, true)
+  if is_closed_first { kernel.close(handle) } else { kernel.end_task(ending, :stopped) }
+  expect kernel.vacant_objects.is_empty()
+  if is_closed_first { kernel.end_task(ending, :stopped) } else { kernel.close(handle) }
+  expect kernel.vacant_objects == [0] and kernel.objects.size == 1
+}
+
 fn expect_no_errno(outcome: Outcome) {
   :done(reply) = outcome else return
   expect reply.status.code != strange_errno and reply.value != strange_errno
@@ -59,11 +77,11 @@ fn Kernel.is_stranded(self, id: TaskId) -> Bool {
   if wait.mode is :all { ready == wait.wanted.size } else { ready > 0 }
 }
 
-fn random_packet(edit rng: Rng, handles: [Handle]) -> List<u8> {
+fn random_packet(edit rng: Rng, handles: [Handle], tasks: [TaskId]) -> List<u8> {
   first = handles[rng.below(handles.size)]
   second = handles[rng.below(handles.size)]
   number = u32(rng.below(10))
-  match rng.below(18) {
+  match rng.below(25) {
     0 => packets.create_event(if number < 3 { :manual } else { :automatic })
     1 => packets.create_lock(number < 5)
     2 => packets.open_stream(0, :read_write)
@@ -74,6 +92,11 @@ fn random_packet(edit rng: Rng, handles: [Handle]) -> List<u8> {
     10 | 11 => packets.wait_any([first, second], number)
     12 | 13 => packets.wait_all([first, second])
     14 | 15 => packets.read_stream(first, number, number)
-    else => packets.write_stream(first, number, number)
+    16 | 17 => packets.write_stream(first, number, number)
+    18 => packets.create_semaphore(number / 4, limit: number)
+    19 | 20 => packets.post_semaphore(first, number / 2)
+    21 | 22 => packets.open_task(tasks[rng.below(tasks.size)])
+    23 => packets.exit_code(first)
+    else => packets.exit_with(number)
   }
 }

@@ -14,6 +14,7 @@ data Scale {
   longest_list: Size,
   tick_ms: Int,                  // Timeouts and the clock's steps are multiples of this.
   has_only_locks: Bool = false,  // Then a task often ends with several that others want.
+  has_pool_calls: Bool = false,  // Whether semaphores and handles to tasks are used too.
 }
 
 // `tasks` and `handles` have the layer's name for each of the model's numbers.
@@ -53,6 +54,16 @@ test "it agrees with the model when tasks end with many locks" (seed: u64) {
   compare(scale, seed)
 }
 
+test "it agrees with the model when semaphores and tasks are mixed with other objects" (
+  seed: u64,
+  is_tracing: Bool,
+) {
+  for (task_count, handle_count, longest_list) in [(5, 5, 3), (30, 3, 2), (10, 12, 8)] {
+    scale = Scale { task_count, handle_count, longest_list, tick_ms: 1, has_pool_calls: true }
+    compare(scale, seed, is_tracing)
+  }
+}
+
 fn compare(scale: Scale, seed: u64, is_tracing: Bool = false) {
   var pair = Pair { scale, rng: random.new(seed) }
   pair.sim.layer.set_tracing(is_tracing)
@@ -86,7 +97,7 @@ fn Pair.step(edit self, task: Int) {
     1 => @sim.host.interrupt(@tasks[task])
     2 => {
       @sim.end_task(@tasks[task])
-      @model.end_task(task)
+      @model.end_task(task, Reply { status: :stopped })
       @tasks[task] = @sim.layer.start_task()
     }
     else => if not @model.is_blocked(task) { @call(task) }
@@ -94,6 +105,7 @@ fn Pair.step(edit self, task: Int) {
 }
 
 fn Pair.call(edit self, task: Int) {
+  if @scale.has_pool_calls and @rng.below(2) == 0 { return @call_for_pool(task) }
   number = @pick_handle()
   handle = @handles[number]
   (packet, expected) = match @rng.below(40) {
@@ -109,14 +121,53 @@ fn Pair.call(edit self, task: Int) {
   expect @sim.call(@tasks[task], packet) == expected
 }
 
+fn Pair.call_for_pool(edit self, task: Int) {
+  number = @pick_handle()
+  handle = @handles[number]
+  amount = u32(@rng.below(5))
+  (packet, expected) = match @rng.below(20) {
+    0 => return @create(task)
+    1 | 2 => return @exit(task, code: u32(@rng.below(3)))
+    3 | 4 => (packets.exit_code(handle), caught(() => @model.exit_code(number)))
+    5..=10 => (packets.post_semaphore(handle, amount), caught(() => @model.post(number, amount)))
+    else => return @wait(task)
+  }
+
+  expect @sim.call(@tasks[task], packet) == expected
+}
+
+fn Pair.exit(edit self, task: Int, code: u32) {
+  packet = if code == 0 { packets.exit() } else { packets.exit_with(code) }
+  expect @sim.call(@tasks[task], packet) == :ended
+  @model.end_task(task, Reply { value: code })
+  @tasks[task] = @sim.layer.start_task()
+}
+
+fn Pair.open_task(edit self, task: Int) {
+  opened = @rng.below(@scale.task_count)
+  @handles.push(make(edit @sim, @tasks[task], packets.open_task(@tasks[opened])))
+  @model.open_task(opened)
+}
+
+fn Pair.create_semaphore(edit self, task: Int) {
+  count = @rng.below(2)
+  limit = 1 + @rng.below(5)
+  @handles.push(make(edit @sim, @tasks[task], packets.create_semaphore(u32(count), u32(limit))))
+  @model.create(Object { kind: :semaphore, count, limit })
+}
+
 fn Pair.create(edit self, task: Int) {
+  if @scale.has_pool_calls and @rng.below(5) < 3 {
+    return if @rng.below(2) == 0 { @open_task(task) } else { @create_semaphore(task) }
+  }
+
   flag = @rng.below(2) == 0
   kind = if @scale.has_only_locks { 2 } else { @rng.below(3) }
   (packet, object) = match kind {
     0 => (packets.create_event(:automatic, flag), Object { is_set: flag })
     1 => (packets.create_event(:manual, flag), Object { is_manual: true, is_set: flag })
-    _ if flag => (packets.create_lock(true), Object { is_lock: true, owner: task, holds: 1 })
-    else => (packets.create_lock(false), Object { is_lock: true })
+    _ if flag => (packets.create_lock(true), Object { kind: :lock, owner: task, holds: 1 })
+    else => (packets.create_lock(false), Object { kind: :lock })
   }
 
   @handles.push(make(edit @sim, @tasks[task], packet))

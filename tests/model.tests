@@ -3,13 +3,18 @@
 
 import ../guest { Outcome, Reply, Status }
 
+pub type Kind = event | lock | semaphore | task
+
 pub data Object {
-  is_lock: Bool = false,
+  kind: Kind = :event,
   is_manual: Bool = false,
   is_set: Bool = false,
   owner: Int? = none,
   holds: Int = 0,
   is_abandoned: Bool = false,
+  count: Int = 0,
+  limit: Int = 0,
+  ending: Reply? = none,  // What `exit_code` replies, once the task has ended.
 }
 
 data Waiter { task: Int, wants_all: Bool, objects: List<Int>, deadline: Int? }
@@ -20,6 +25,7 @@ pub type Model {
   handles: List<Int?> = [],
   sleepers: List<Waiter> = [],
   released: Map<Int, Reply> = Map(),
+  task_objects: Map<Int, Int> = Map(),
   pub now: Int = 0,
   pub readonly host_calls: Int = 0,  // Not counting the sleeps that follow an early wake.
 }
@@ -35,6 +41,18 @@ pub fn Model.create(edit self, object: Object) {
   @objects.push(object)
 }
 
+pub fn Model.open_task(edit self, task: Int) {
+  if @task_objects.get(task) is some(id) { return @handles.push(id) }
+  @task_objects[task] = @objects.size
+  @create(Object { kind: :task })
+}
+
+pub fn Model.exit_code(self, handle: Int) -> Outcome fails Status {
+  object = @objects[@find(handle)]
+  if object.kind != :task { fail :wrong_type }
+  :done(object.ending else Reply { status: :still_running })
+}
+
 pub fn Model.duplicate(edit self, handle: Int) fails Status { @handles.push(@find(handle)) }
 
 pub fn Model.close(edit self, handle: Int) -> Outcome fails Status {
@@ -45,7 +63,7 @@ pub fn Model.close(edit self, handle: Int) -> Outcome fails Status {
 
 pub fn Model.change_event(edit self, handle: Int, is_set: Bool) -> Outcome fails Status {
   id = @find(handle)
-  if @objects[id].is_lock { fail :wrong_type }
+  if @objects[id].kind != :event { fail :wrong_type }
   was_set = replace(edit @objects[id].is_set, is_set)
   @settle()
   :done(Reply { value: u64(Int(was_set)) })
@@ -53,12 +71,23 @@ pub fn Model.change_event(edit self, handle: Int, is_set: Bool) -> Outcome fails
 
 pub fn Model.release(edit self, task: Int, handle: Int) -> Outcome fails Status {
   id = @find(handle)
-  if not @objects[id].is_lock { fail :wrong_type }
+  if @objects[id].kind != :lock { fail :wrong_type }
   if @objects[id].owner != task { fail :not_owner }
   holds = @objects[id].holds - 1
-  @objects[id] = Object { is_lock: true, owner: if holds > 0 { task } else { none }, holds }
+  @objects[id] = Object { kind: :lock, owner: if holds > 0 { task } else { none }, holds }
   @settle()
   :done(Reply { value: u64(holds) })
+}
+
+pub fn Model.post(edit self, handle: Int, amount: Int) -> Outcome fails Status {
+  id = @find(handle)
+  if @objects[id].kind != :semaphore { fail :wrong_type }
+  if amount == 0 { fail :bad_argument }
+  count = @objects[id].count
+  if count + amount > @objects[id].limit { fail :limit_exceeded }
+  @objects[id].count += amount
+  @settle()
+  :done(Reply { value: u64(count) })
 }
 
 pub fn Model.wait(edit self, task: Int, wants_all: Bool, handles: [Int], timeout: Int?) -> Outcome
@@ -78,12 +107,14 @@ pub fn Model.wait(edit self, task: Int, wants_all: Bool, handles: [Int], timeout
   :blocked
 }
 
-pub fn Model.end_task(edit self, task: Int) {
+// A new task takes over the number of the one that ends.
+pub fn Model.end_task(edit self, task: Int, ending: Reply) {
+  if @task_objects.swap_remove(task) is some(id) { @objects[id].ending = ending }
   @host_calls += @sleepers.count(sleeper => sleeper.task == task)
   @sleepers.retain(sleeper => sleeper.task != task)
   _ = @released.swap_remove(task)
   for edit object in @objects {
-    if object.owner == task { object = Object { is_lock: true, is_abandoned: true } }
+    if object.owner == task { object = Object { kind: :lock, is_abandoned: true } }
   }
 
   @settle()
@@ -118,7 +149,12 @@ fn Model.settle(edit self) {
 fn Model.satisfy(edit self, waiter: Waiter) -> Reply? {
   ready = waiter.objects.map(id => {
     object = @objects[id]
-    if object.is_lock { object.owner is none or object.owner == waiter.task } else { object.is_set }
+    match object.kind {
+      :event => object.is_set
+      :lock => object.owner is none or object.owner == waiter.task
+      :semaphore => object.count > 0
+      :task => object.ending is not none
+    }
   })
 
   first = try ready.find(true)
@@ -131,10 +167,11 @@ fn Model.satisfy(edit self, waiter: Waiter) -> Reply? {
       reply = Reply { status: :abandoned, value: u64(position) }
     }
 
-    if object.is_lock {
-      object = Object { is_lock: true, owner: waiter.task, holds: object.holds + 1 }
-    } else {
-      object.is_set = object.is_manual
+    match object.kind {
+      :event => object.is_set = object.is_manual
+      :lock => object = Object { kind: :lock, owner: waiter.task, holds: object.holds + 1 }
+      :semaphore => object.count -= 1
+      :task => {}
     }
   }
 
