@@ -21,6 +21,11 @@ fn main() {
   measure("create a lock, and abandon it", abandon_locks)
   measure("queue on two locks, and abandon both in turn", abandon_in_turn)
   measure("abandon one lock of a single wait for all", abandon_to_long_wait)
+  measure("post a unit and take it", post_and_take)
+  measure("queue on one semaphore, and be served two at a time", serve_in_pairs)
+  measure("block on a new semaphore, and post the largest amount", post_largest)
+  measure("queue on a task and its lock, and be released together", end_before_crowd)
+  measure("end one task of a single wait for all", join_workers)
 }
 
 fn measure(title: Str, load: fn(edit Simulator, TaskId)) {
@@ -143,6 +148,53 @@ fn abandon_to_long_wait(edit sim: Simulator, task: TaskId) {
   run(edit sim, heir, packets.wait_all(locks), :blocked)
   run(edit sim, task, packets.exit(), :ended)
   finish(edit sim, heir, Reply { status: :abandoned })
+}
+
+fn post_and_take(edit sim: Simulator, task: TaskId) {
+  jobs = create(edit sim, task, packets.create_semaphore(0, limit: 1))
+  alternate(edit sim, task, packets.post_semaphore(jobs, 1), packets.wait_any([jobs]))
+}
+
+// This would take hours if a post looked at the waiters behind its last unit's taker.
+fn serve_in_pairs(edit sim: Simulator, task: TaskId) {
+  jobs = create(edit sim, task, packets.create_semaphore(0, limit: 2))
+  workers = List.filled_by(count, _ => sim.layer.start_task())
+  for worker in workers { run(edit sim, worker, packets.wait_any([jobs]), :blocked) }
+  for pair in workers.chunks(2) {
+    run(edit sim, task, packets.post_semaphore(jobs, 2), ok)
+    for worker in pair { finish(edit sim, worker, Reply {}) }
+  }
+}
+
+fn post_largest(edit sim: Simulator, task: TaskId) {
+  worker = sim.layer.start_task()
+  for _ in 0..count {
+    jobs = create(edit sim, task, packets.create_semaphore(0, limit: u32.max_value()))
+    run(edit sim, worker, packets.wait_any([jobs]), :blocked)
+    run(edit sim, task, packets.post_semaphore(jobs, u32.max_value()), ok)
+    finish(edit sim, worker, Reply {})
+  }
+}
+
+fn end_before_crowd(edit sim: Simulator, task: TaskId) {
+  lock = create(edit sim, task, packets.create_lock(is_held: true))
+  wait = packets.wait_any([lock, create(edit sim, task, packets.open_task(task))])
+  waiters = List.filled_by(count, _ => sim.layer.start_task())
+  for waiter in waiters { run(edit sim, waiter, wait, :blocked) }
+  run(edit sim, task, packets.exit(), :ended)
+  finish(edit sim, waiters[0], Reply { status: :abandoned })
+  for waiter in waiters[1..] { finish(edit sim, waiter, Reply { value: 1 }) }
+}
+
+fn join_workers(edit sim: Simulator, task: TaskId) {
+  workers = List.filled_by(count, _ => sim.layer.start_task())
+  handles = workers.map(worker => create(edit sim, task, packets.open_task(worker)))
+  run(edit sim, task, packets.wait_all(handles), :blocked)
+  for code, worker in workers { run(edit sim, worker, packets.exit_with(u32(code)), :ended) }
+  finish(edit sim, task, Reply {})
+  for code, handle in handles {
+    run(edit sim, task, packets.exit_code(handle), :done(Reply { value: u64(code) }))
+  }
 }
 
 fn call(edit sim: Simulator, task: TaskId, packet: [u8]) -> Outcome {

@@ -1,8 +1,11 @@
 // Long queues and long lists. Each test tries the sizes where a limit would most likely be put.
 
-import ../guest { Handle }
+import ../guest { Handle, Outcome }
 import ../host { TaskId }
-import ../packets { create_event, create_lock, exit, release_lock, set_event, wait_all, wait_any }
+import ../packets {
+  create_event, create_lock, create_semaphore, exit, open_task, post_semaphore, release_lock,
+  set_event, wait_all, wait_any,
+}
 import ../simulator { Simulator }
 import ./helpers { make, ok, replies, reply }
 
@@ -121,4 +124,37 @@ test "a lock that's taken many times takes as many releases" {
   }
 
   expect replies(edit sim) == [(heir, ok())]
+}
+
+test "a post releases as many waiters as it has units, oldest first, however many are held up" {
+  var sim = Simulator {}
+  ann = sim.layer.start_task()
+  size = each(sizes)
+  jobs = make(edit sim, ann, create_semaphore(0, limit: u32(size)))
+  unset = make(edit sim, ann, create_event(:manual))
+  _ = put_to_sleep(edit sim, size, wait_all([jobs, unset]))
+  able = put_to_sleep(edit sim, size + 2, wait_any([jobs]))
+  for served in [able[..size], able[size..]] {
+    expect sim.call(ann, post_semaphore(jobs, u32(size))) == ok(0)
+    expect replies(edit sim) == served.map(task => (task, ok()))
+  }
+
+  expect sim.call(ann, post_semaphore(jobs, 1)) == ok(u64(size - 2))
+}
+
+test "those who wait for a task and those who wait for its locks are woken in one order" {
+  var sim = Simulator {}, expected = List<(TaskId, Outcome)>()
+  ann = sim.layer.start_task()
+  handle = make(edit sim, ann, open_task(ann))
+  locks = make_many(edit sim, ann, each(sizes), create_lock(is_held: true))
+  for lock in reverse locks {
+    for heir in put_to_sleep(edit sim, 1, wait_any([lock])) {
+      expected.push((heir, reply(:abandoned)))
+    }
+
+    for waiter in put_to_sleep(edit sim, 2, wait_any([handle])) { expected.push((waiter, ok())) }
+  }
+
+  expect sim.call(ann, exit()) == :ended
+  expect replies(edit sim) == expected
 }
