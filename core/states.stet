@@ -43,16 +43,16 @@ pub fn State.is_ready(self, task: TaskSlot) -> Bool {
   }
 }
 
-// Returns the state after a wait has taken the object.
-pub fn State.taken_by(self, task: TaskSlot) -> State {
-  claim is_taken(self, result, task)
+// Lets a wait take the object. Editing it in place is faster than building a state and copying it.
+pub fn State.give_to(edit self, task: TaskSlot) {
+  claim is_taken(old self, self, task)
 
   match self {
-    :event(:automatic, _) => :event(:automatic, false)
-    :event(:manual, _) | :stream(_, _) | :live_task(_) | :ended_task(_) => self
-    :free_lock | :abandoned_lock => :held_lock(task, 1)
-    :held_lock(owner, depth) => :held_lock(owner, depth + 1)
-    :semaphore(semaphore) => :semaphore(semaphore.less_one())
+    :event(:automatic, _) => self = :event(:automatic, false)
+    :event(:manual, _) | :stream(_, _) | :live_task(_) | :ended_task(_) => {}
+    :free_lock | :abandoned_lock => self = :held_lock(task, 1)
+    :held_lock(owner, depth) => self = :held_lock(owner, depth + 1)
+    :semaphore(semaphore) => self = :semaphore(semaphore.less_one())
   }
 }
 
@@ -122,10 +122,9 @@ pub fn take_any(edit states: [State], wanted: [ObjectId], task: TaskSlot) -> Rep
   claim leaves_others_their_locks(before, states, task) and only_uses_up(before, states, task)
 
   for position, id in wanted {
-    state = states[id]
-    if state.is_ready(task) {
-      states[id] = state.taken_by(task)
-      status: Status = if state is :abandoned_lock { :abandoned } else { :ok }
+    if states[id].is_ready(task) {
+      status: Status = if states[id] is :abandoned_lock { :abandoned } else { :ok }
+      states[id].give_to(task)
       return Reply { status, value: u64(position) }
     }
   }
@@ -193,7 +192,7 @@ pub fn take_all(
       reply = Reply { status: :abandoned, value: u64(position) }
     }
 
-    states[id] = states[id].taken_by(task)
+    states[id].give_to(task)
   }
 
   reply

@@ -29,7 +29,8 @@ test "a wait for all reports the first abandoned lock in its list" {
 }
 
 test "a lock is free once its owner has released every hold" {
-  var lock = State.free_lock.taken_by(ann).taken_by(ann)
+  var lock = State.free_lock
+  for _ in 0..2 { lock.give_to(ann) }
   expect lock.release(bo) fails :not_owner
   expect lock.release(ann) == 1 and not lock.is_ready(bo)
   expect lock.release(ann) == 0 and lock.is_ready(bo)
