@@ -60,6 +60,7 @@ internal fn Kernel.end_task(edit self, task: TaskSlot, ending: Ending) {
   proved require @is_sound()
   claim @is_sound()
   claim @activity_of(task) is none and @only_releases_others(old self, task)
+  claim @has_marked_ended(old self, task, ending)
   claim @has_woken_the_released(old self)
   claim @skips_nothing_ready(old self)
 
@@ -81,7 +82,13 @@ internal fn Kernel.end_task(edit self, task: TaskSlot, ending: Ending) {
   }
 
   @announce_end(task, ending)
+  spec announced = self
   _ = @tasks.remove(u64(@id_of(task)))
+  prove @keeps_other_tasks(announced, task)
+  proof still_linked(announced, self)
+  prove @has_linked_queues()
+  prove @has_counted_references()
+  prove @is_consistent()
 }
 
 // Returns none if the task has ended, or was never started.
@@ -101,6 +108,7 @@ internal fn Kernel.call(edit self, task: TaskSlot, packet: [u8], edit memory: [u
   claim @is_sound()
   claim if calls.decode(packet) returns call { @has_carried_out(old self, task, call, result) }
   claim if calls.decode(packet) returns call { @has_updated_handles(old self, task, call, result) }
+  claim if calls.decode(packet) returns call { @has_updated_task_objects(old self, task, call) }
   claim if calls.decode(packet) fails _ { @has_refused(old self, result) }
   claim @skips_nothing_ready(old self)
 
@@ -153,6 +161,7 @@ fn Kernel.execute(edit self, task: TaskSlot, call: Call, edit memory: [u8]) -> O
     @has_updated_handles(old self, task, call, :done(Reply { status }))
   }
 
+  claim @has_updated_task_objects(old self, task, call)
   claim @needed_host(old self, task, call) or avoids_host()
   claim @has_woken_the_released(old self)
   claim @skips_nothing_ready(old self)
@@ -227,7 +236,7 @@ internal fn Kernel.resume(
 // If the host won't let the task sleep, it's left running.
 fn Kernel.block(edit self, task: TaskSlot, activity: Activity, until: Until) fails Status {
   proved require @is_well_formed() and @is_running(task)
-  claim @tasks.is_valid() and @has_linked_queues()
+  claim @tasks.is_valid() and @has_linked_queues() and @has_linked_task_objects()
   claim every id: ObjectId {
     @transfers_on(id)
       == (old self).transfers_on(id)

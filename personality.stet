@@ -20,6 +20,7 @@ pub type Layer { kernel: Kernel, is_tracing: Bool = false, translations: List<Tr
   claim every pub method { @kernel.keeps_sleepers_lists(old @kernel) }
   claim every pub method { @kernel.skips_nothing_ready(old @kernel) }
   claim every pub method except [call] { @kernel.keeps_handles(old @kernel) }
+  claim every pub method except [call, end_task] { @kernel.keeps_states(old @kernel) }
 
 // A mistake by the program that runs the tasks. The guest's own mistakes get a Status instead.
 pub type Misuse = no_such_task | task_is_blocked | task_is_running
@@ -42,7 +43,9 @@ pub fn Layer.start_task(edit self) -> TaskId { @kernel.start_task() }
 // wake it, and resuming it then returns `:ended`. Its handles report that it was `stopped`.
 pub fn Layer.end_task(edit self, task: TaskId) fails Misuse uses Host {
   claim if (old @kernel).find_task(task) is some(slot) {
-    succeeds and @kernel.only_releases_others(old @kernel, slot)
+    succeeds
+      and @kernel.only_releases_others(old @kernel, slot)
+      and @kernel.has_marked_ended(old @kernel, slot, :stopped)
   }
 
   claim never uses Host except [Kernel.end_task]
@@ -67,6 +70,7 @@ pub fn Layer.call(edit self, task: TaskId, packet: [u8], edit memory: [u8]) -> O
   claim if succeeds and before.find_task(task) is some(slot) and calls.decode(packet) returns call {
     @kernel.has_carried_out(before, slot, call, result)
       and @kernel.has_updated_handles(before, slot, call, result)
+      and @kernel.has_updated_task_objects(before, slot, call)
   }
 
   claim if succeeds and calls.decode(packet) fails _ { @kernel.has_refused(before, result) }

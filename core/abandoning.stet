@@ -19,12 +19,20 @@ fn Kernel.announce_end(edit self, task: TaskSlot, ending: Ending) {
   claim @is_sound() and @only_releases(old self)
   claim @has_woken_the_released(old self)
   claim @skips_nothing_ready(old self)
+  claim @has_marked_ended(old self, task, ending) and @object_of(task) is none
 
   var offers = @give_up_locks(task)
-  if @task(task).object.take() is some(object) {
-    @states[object] = :ended_task(ending)
-    offers.push(Offer { object }, is_earlier)
-  }
+  @mark_ended(task, ending, edit offers)
+  @serve_offers(edit offers)
+}
+
+fn Kernel.serve_offers(edit self, edit offers: Heap<Offer>) {
+  proved require @is_consistent() and @strands_nobody_but_for(offers.items())
+  proved require every offer in offers.items() { @is_new_offer(offer) }
+  claim @is_sound() and @only_releases(old self)
+  claim @has_woken_the_released(old self)
+  claim @skips_nothing_ready(old self)
+  claim states.leaves_tasks_alone(old @states, @states) and @opens_no_task(old self)
 
   while offers.pop(is_earlier) is some(offer) {
     invariant @is_consistent() and @only_releases(old self)
@@ -32,6 +40,7 @@ fn Kernel.announce_end(edit self, task: TaskSlot, ending: Ending) {
     invariant @skips_nothing_ready(old self)
     invariant @strands_nobody_but_for(offers.items())
     invariant every pending in offers.items() { @is_valid_offer(pending) }
+    invariant states.leaves_tasks_alone(old @states, @states) and @opens_no_task(old self)
 
     if @advance_offer(offer) is some(rest) { offers.push(rest, is_earlier) }
   }
@@ -42,23 +51,38 @@ fn Kernel.give_up_locks(edit self, task: TaskSlot) -> Heap<Offer> {
   proved require @is_sound()
   claim @is_consistent() and @keeps_tasks(old self)
   claim @strands_nobody_but_for(result.items())
-  claim every offer in result.items() { @is_valid_offer(offer) }
+  claim every offer in result.items() { @is_new_offer(offer) }
+  claim states.leaves_tasks_alone(old @states, @states)
 
   var offers = Heap<Offer>()
   while @task(task).held_locks.first is some(place) {
     invariant @is_consistent() and @keeps_tasks(old self)
     invariant @strands_nobody_but_for(offers.items())
-    invariant every offer in offers.items() {
-      offer.passed is none and @states.get(offer.object) is some(:abandoned_lock)
-    }
+    invariant every offer in offers.items() { @is_new_offer(offer) }
+    invariant states.leaves_tasks_alone(old @states, @states)
 
     lock = @held_locks.item(place)
+    if @states[lock] is not :held_lock(_, _) { panic("only a held lock is in a task's list") }
     @remove_from_held(task, lock)
     @states[lock] = :abandoned_lock
     if not @objects[lock].waiters.is_empty() { offers.push(Offer { object: lock }, is_earlier) }
   }
 
   offers
+}
+
+// Makes the task's object ready, if it has one, and adds an offer for it.
+fn Kernel.mark_ended(edit self, task: TaskSlot, ending: Ending, edit offers: Heap<Offer>) {
+  proved require @is_consistent() and @strands_nobody_but_for(offers.items())
+  proved require every offer in offers.items() { @is_new_offer(offer) }
+  claim @is_consistent() and @keeps_tasks(old self)
+  claim @strands_nobody_but_for(offers.items())
+  claim every offer in offers.items() { @is_new_offer(offer) }
+  claim @has_marked_ended(old self, task, ending) and @object_of(task) is none
+
+  object = @task(task).object.take() else return
+  @states[object] = :ended_task(ending)
+  offers.push(Offer { object }, is_earlier)
 }
 
 // Tries the object's next waiter if it's that one's turn. Returns none once a lock has been taken,
@@ -69,6 +93,7 @@ fn Kernel.advance_offer(edit self, offer: Offer) -> Offer? {
   claim @has_woken_the_released(old self)
   claim @skips_nothing_ready(old self)
   claim @readies_nothing(old self)
+  claim states.leaves_tasks_alone(old @states, @states) and @opens_no_task(old self)
   claim every other: Offer {
     if (old self).is_valid_offer(other) { @is_valid_offer(other) }
   }
@@ -95,11 +120,15 @@ fn Kernel.advance_offer(edit self, offer: Offer) -> Offer? {
 
 // The claims above are written in these terms.
 
-// The lock is still abandoned or has gone to a task that was released, and those whom the walk has
+spec fn Kernel.is_new_offer(self, offer: Offer) -> Bool {
+  offer.passed is none and @states.get(offer.object) is some(:abandoned_lock | :ended_task(_))
+}
+
+// The object is still ready or has gone to a task that was released, and those whom the walk has
 // passed can't go on.
 spec fn Kernel.is_valid_offer(self, offer: Offer) -> Bool {
   offer.object < @states.size
-    and (@states[offer.object] is :abandoned_lock or every task: TaskSlot {
+    and (@states[offer.object] is :abandoned_lock | :ended_task(_) or every task: TaskSlot {
       if @is_waiting(task) { not @can_take(offer.object, task) }
     })
     and if offer.passed is some(last) {
@@ -110,7 +139,7 @@ spec fn Kernel.is_valid_offer(self, offer: Offer) -> Bool {
     }
 }
 
-// No waiting task could go on without the locks that are still on offer.
+// No waiting task could go on without the objects that are still on offer.
 spec fn Kernel.strands_nobody_but_for(self, offers: [Offer]) -> Bool {
   every task: TaskSlot {
     if @is_waiting(task) {
@@ -127,11 +156,11 @@ spec fn is_on_offer(id: ObjectId, offers: [Offer]) -> Bool {
   any offer in offers { offer.object == id }
 }
 
-// No waiting task that could take the lock can go on.
-spec fn Kernel.helps_nobody(self, lock: ObjectId) -> Bool {
+// No waiting task that could take the object can go on.
+spec fn Kernel.helps_nobody(self, object: ObjectId) -> Bool {
   every task: TaskSlot {
     if @is_waiting(task) and @can_go_on(task) {
-      every id in @wanted_by(task) { id != lock or not @can_take(id, task) }
+      every id in @wanted_by(task) { id != object or not @can_take(id, task) }
     }
   }
 }

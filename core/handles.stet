@@ -32,6 +32,7 @@ fn Kernel.create(edit self, state: State) -> ObjectId {
 
 fn Kernel.open_handle(edit self, id: ObjectId) -> Handle {
   proved require @is_well_formed() and not @vacant_objects.has(id)
+  proved require if @states.get(id) is some(:live_task(task)) { @object_of(task) == id }
   claim @is_well_formed() and @keeps_tasks(old self)
   claim @newly_named(old self, :done(Reply { value: u64(result) })) == id
 
@@ -55,12 +56,24 @@ fn Kernel.close(edit self, handle: Handle) fails Status {
 
 fn Kernel.drop_reference(edit self, id: ObjectId) {
   proved require @is_well_formed() and @spare_references(id) > 0
-  claim @is_well_formed() and @keeps_tasks(old self)
+  claim @is_well_formed() and @keeps_tasks(old self) and @opens_no_task(old self)
 
   @objects[id].references -= 1
   if @objects[id].references > 0 { return }
-  if @states[id] is :held_lock(owner, _) { @remove_from_held(owner, id) }
+  prove @has_counted_references()
+  @free(id)
   if @states[id] is :stream(channel, _) { Host.close(channel) }
+}
+
+// Unlinks an unused object from any task that names it, so that its id can be used again.
+fn Kernel.free(edit self, id: ObjectId) {
+  proved require @is_well_formed() and id < @objects.size
+  proved require @references_to(id) == 0 and not @vacant_objects.has(id)
+  proved require if @states[id] is :live_task(task) { @object_of(task) == id }
+  claim @is_well_formed() and @keeps_tasks(old self) and @opens_no_task(old self)
+  claim @keeps_references(old self)
+
+  if @states[id] is :held_lock(owner, _) { @remove_from_held(owner, id) }
   if @states[id] is :live_task(task) { @task(task).object = none }
   @vacant_objects.push(id)
 }

@@ -41,6 +41,7 @@ spec fn Kernel.is_well_formed(self) -> Bool {
     and @handles.is_valid()
     and @has_linked_queues()
     and @has_counted_references()
+    and @has_linked_task_objects()
     and @waits_begun >= 0
     and every object in @objects { object.last_listed_in <= @waits_begun }
 }
@@ -70,6 +71,21 @@ spec fn Kernel.has_counted_references(self) -> Bool {
       id < @objects.size
         and @objects[id].references == 0
         and every earlier in 0..at { @vacant_objects[earlier] != id }
+    }
+}
+
+// A task and its object name each other. So a handle that says "still running" is to a task that's
+// there, and all the handles to a task name one object.
+spec fn Kernel.has_linked_task_objects(self) -> Bool {
+  opaque
+
+  (every task: TaskSlot {
+    if @object_of(task) is some(id) {
+      @states.get(id) == State.live_task(task) and not @vacant_objects.has(id)
+    }
+  })
+    and every id: ObjectId {
+      if @task_state(id) is some(:live_task(task)) { @object_of(task) == id }
     }
 }
 
@@ -111,6 +127,7 @@ proof fn one_state_changed(before: Kernel, after: Kernel, id: ObjectId) {
   require before.is_sound() and id < before.states.size == after.states.size
   require identical(after, Kernel { ..before, states: after.states })
   require every other, state in before.states { other == id or after.states[other] == state }
+  require not before.states[id].is_task() and not after.states[id].is_task()
 
   claim after.is_consistent() and after.keeps_tasks(before)
   claim after.strands_nobody_without(id)
@@ -141,4 +158,34 @@ proof fn still_skips_nothing(first: Kernel, second: Kernel, third: Kernel, taker
   require states.only_uses_up(second.states, third.states, taker)
 
   claim third.skips_nothing_ready(first)
+}
+
+// A wait for any that's released by one object can only have taken that one.
+proof fn still_offered_to_all(
+  first: Kernel,
+  second: Kernel,
+  third: Kernel,
+  task: TaskSlot,
+  id: ObjectId,
+) {
+  require second.has_offered_to_all(first, first.states, id) and second.only_releases(first)
+  require second.is_waiting(task) and second.is_held_up_without(id, task)
+  require third.keeps_other_tasks(second, task) and third.keeps_wait(second, task)
+  require if third.is_waiting(task) {
+    third.states == second.states
+  } else {
+    third.activity_of(task) is some(:released(reply))
+      and third.has_taken(second.states, task, reply)
+  }
+
+  claim third.has_offered_to_all(first, first.states, id)
+}
+
+proof fn still_linked(before: Kernel, after: Kernel) {
+  require before.has_linked_task_objects()
+  require after.states == before.states and after.vacant_objects == before.vacant_objects
+  require every task: TaskSlot { after.object_of(task) == before.object_of(task) }
+  require every id: ObjectId { after.references_to(id) == 0 or before.references_to(id) > 0 }
+
+  claim after.has_linked_task_objects()
 }

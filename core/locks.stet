@@ -21,6 +21,7 @@ fn Kernel.release_lock(edit self, task: TaskSlot, id: ObjectId) -> Int fails Sta
   claim @has_woken_the_released(old self)
   claim @skips_nothing_ready(old self)
   claim @has_released_anyone(old self) or avoids_host()
+  claim states.leaves_tasks_alone(old @states, @states)
   claim succeeds == (old self).owns(task, id)
   claim if succeeds { @has_released_lock(old self, id, result) }
   claim if fails status { @has_refused(old self, :done(Reply { status })) }
@@ -41,6 +42,7 @@ fn Kernel.release_lock(edit self, task: TaskSlot, id: ObjectId) -> Int fails Sta
 fn Kernel.add_to_held(edit self, task: TaskSlot, id: ObjectId) {
   proved require @is_well_formed()
   claim @is_well_formed() and @keeps_tasks(old self) and @keeps_references(old self)
+  claim @opens_no_task(old self)
 
   if @states[id] is :held_lock(_, 1) {
     @objects[id].held_at =

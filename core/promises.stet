@@ -13,6 +13,7 @@ pub spec fn Kernel.has_carried_out(
 ) -> Bool {
   @has_left_task(task, outcome) and @only_releases_others(before, task) and match call {
     :exit | :exit_with(_) => outcome is :ended
+    :exit_code(handle) => identical(self, before) and outcome == :done(before.exit_code_of(handle))
     :wait(wait) => @keeps_other_tasks(before, task)
       and @keeps_handles(before)
       and @has_waited(before, task, wait, outcome)
@@ -41,7 +42,6 @@ pub spec fn Kernel.has_carried_out(
     :close(_)
       | :duplicate(_)
       | :open_task(_)
-      | :exit_code(_)
       | :create_event(_, _)
       | :create_lock(_)
       | :create_semaphore(_, _)
@@ -80,6 +80,9 @@ pub spec fn Kernel.has_updated_handles(
       and semaphore.limit == limit
     :create_semaphore(_, _) =>
       outcome == :done(Reply { status: :bad_argument }) and @keeps_handles(before)
+    :open_task(opened) if before.find_task(opened) is some(slot) =>
+      @newly_named(before, outcome) is some(id) and @states.get(id) == State.live_task(slot)
+    :open_task(_) => outcome == :done(Reply { status: :not_found }) and @keeps_handles(before)
     :duplicate(_) | :close(_) => is_error(outcome) and @keeps_handles(before)
     else => @keeps_handles(before)
   }
@@ -101,6 +104,50 @@ spec fn Kernel.newly_named(self, before: Kernel, outcome: Outcome) -> ObjectId? 
     @object_named(handle)
   } else {
     none
+  }
+}
+
+// Only a task's own exit changes its object.
+pub spec fn Kernel.has_updated_task_objects(
+  self,
+  before: Kernel,
+  task: TaskSlot,
+  call: Call,
+) -> Bool {
+  match call {
+    :exit => @has_marked_ended(before, task, :exited(0))
+    :exit_with(code) => @has_marked_ended(before, task, :exited(code))
+    else => @keeps_task_objects(before)
+  }
+}
+
+// The task's object says how it ended, unless nothing uses it. Other tasks' are as they were.
+pub spec fn Kernel.has_marked_ended(self, before: Kernel, task: TaskSlot, ending: Ending) -> Bool {
+  every id: ObjectId {
+    if before.states.get(id) is some(state) and state.is_task() {
+      if state == :live_task(task) {
+        @states.get(id) == State.ended_task(ending)
+          or (@states.get(id) == state and @references_to(id) == 0)
+      } else {
+        @states.get(id) == state
+      }
+    }
+  }
+}
+
+spec fn Kernel.keeps_task_objects(self, before: Kernel) -> Bool {
+  every id: ObjectId {
+    if before.task_state(id) is some(state) { @states.get(id) == state }
+  }
+}
+
+spec fn Kernel.exit_code_of(self, handle: Handle) -> Reply {
+  id = @object_named(handle) else return Reply { status: :bad_handle }
+  match @states.get(id) {
+    some(:live_task(_)) => Reply { status: :still_running }
+    some(:ended_task(:exited(code))) => Reply { value: code }
+    some(:ended_task(:stopped)) => Reply { status: :stopped }
+    else => Reply { status: :wrong_type }
   }
 }
 
@@ -195,18 +242,19 @@ spec fn Kernel.has_offered_to_one(self, before: Kernel, offered: [State]) -> Boo
   }
 }
 
-// The event is still set, and is what each wait for any reports. Other objects only went to waits
-// for all that were released.
+// A manual event is still set. It, or the semaphore, is what each wait for any reports. Other
+// objects only went to waits for all that were released.
 spec fn Kernel.has_offered_to_all(self, before: Kernel, offered: [State], id: ObjectId) -> Bool {
   @states.size == offered.size
-    and @states.get(id) is some(:event(:manual, true))
+    and @states.get(id) is some(:event(:manual, true) | :semaphore(_))
+    and @is_event(id) == before.is_event(id)
     and (every task: TaskSlot {
       if @has_released(before, task) and @mode_of(task) != :all {
         @activity_of(task) is some(:released(reply)) and @points_to_first(id, task, reply)
       }
     })
     and every other, state in offered {
-      @states[other] == state or any task: TaskSlot {
+      other == id or @states[other] == state or any task: TaskSlot {
         @has_released(before, task)
           and @mode_of(task) == :all
           and any wanted in @wanted_by(task) { wanted == other }

@@ -120,6 +120,7 @@ pub fn take_any(edit states: [State], wanted: [ObjectId], task: TaskSlot) -> Rep
   claim if result is none { states == before }
   claim if result is some(reply) { took_first_ready(before, states, wanted, task, reply) }
   claim leaves_others_their_locks(before, states, task) and only_uses_up(before, states, task)
+  claim leaves_tasks_alone(before, states)
 
   for position, id in wanted {
     if states[id].is_ready(task) {
@@ -158,11 +159,12 @@ pub fn take_all(
 
   claim if result is not none {
     every id in wanted {
-      before[id] is :event(:manual, _) or states[id].is_used_up_by(task)
+      before[id].can_serve_many() or states[id].is_used_up_by(task)
     }
   }
 
   claim leaves_others_their_locks(before, states, task) and only_uses_up(before, states, task)
+  claim leaves_tasks_alone(before, states)
 
   if find_unready(states, wanted, task, blocker) is some(position) {
     blocker = position
@@ -183,9 +185,9 @@ pub fn take_all(
 
     invariant if has_no_repeats(wanted) { reports_first_abandoned(before, wanted, position, reply) }
 
-    invariant only_uses_up(before, states, task)
+    invariant only_uses_up(before, states, task) and leaves_tasks_alone(before, states)
     invariant every at in 0..position {
-      before[wanted[at]] is :event(:manual, _) or states[wanted[at]].is_used_up_by(task)
+      before[wanted[at]].can_serve_many() or states[wanted[at]].is_used_up_by(task)
     }
 
     if states[id] is :abandoned_lock and reply.status is :ok {
@@ -297,13 +299,35 @@ spec fn leaves_others_their_locks(before: [State], after: [State], task: TaskSlo
   }
 }
 
+pub spec fn State.is_task(self) -> Bool { self is :live_task(_) | :ended_task(_) }
+
+// Whether each task's object is just as it was, and no other object has become one.
+pub spec fn leaves_tasks_alone(before: [State], after: [State]) -> Bool {
+  after.size == before.size and every id, state in before {
+    if state.is_task() or after[id].is_task() { after[id] == state }
+  }
+}
+
+// Whether the object may still be ready for other tasks after one has taken it.
+pub spec fn State.can_serve_many(self) -> Bool {
+  self is :event(:manual, _) | :semaphore(_) | :ended_task(_)
+}
+
 // Whether no other task can take the object, now that this one has.
 pub spec fn State.is_used_up_by(self, task: TaskSlot) -> Bool {
   self is :event(:automatic, false) or (self is :held_lock(owner, _) and owner == task)
 }
 
-// Whether the only change is that a task has used up some objects, so none is newly ready.
+// Whether the only change is that a task has used up some objects or units, so none is newly ready.
 pub spec fn only_uses_up(before: [State], after: [State], task: TaskSlot) -> Bool {
-  after.size == before.size
-    and every id, state in before { after[id] == state or after[id].is_used_up_by(task) }
+  after.size == before.size and every id, state in before {
+    after[id] == state or after[id].is_used_up_by(task) or has_fewer_units(state, after[id])
+  }
+}
+
+spec fn has_fewer_units(before: State, after: State) -> Bool {
+  before is :semaphore(semaphore)
+    and after is :semaphore(rest)
+    and rest.count < semaphore.count
+    and rest.limit == semaphore.limit
 }

@@ -31,6 +31,15 @@ spec fn Kernel.object_named(self, handle: Handle) -> ObjectId? { @handles.get(u6
 
 spec fn Kernel.is_event(self, id: ObjectId) -> Bool { @states.get(id) is some(:event(_, _)) }
 
+// The state of a task's object, if that's what this is, and a handle or a wait still uses it.
+spec fn Kernel.task_state(self, id: ObjectId) -> State? {
+  if @references_to(id) > 0 and @states.get(id) is some(state) and state.is_task() {
+    state
+  } else {
+    none
+  }
+}
+
 spec fn Kernel.owns(self, task: TaskSlot, id: ObjectId) -> Bool {
   @states.get(id) is some(:held_lock(owner, _)) and owner == task
 }
@@ -73,7 +82,7 @@ spec fn Kernel.has_served(self, id: ObjectId, cursor: Place?) -> Bool {
 spec fn Kernel.has_used_up_what_it_needed(self, before: Kernel, task: TaskSlot) -> Bool {
   @states.size == before.states.size and every id: ObjectId {
     if id < @states.size and before.is_held_up_without(id, task) {
-      before.states[id] is :event(:manual, _) or @states[id].is_used_up_by(task)
+      before.states[id].can_serve_many() or @states[id].is_used_up_by(task)
     }
   }
 }
@@ -113,6 +122,10 @@ spec fn Kernel.wanted_by(self, task: TaskSlot) -> [ObjectId] {
 
 spec fn Kernel.time_left_for(self, task: TaskSlot) -> Duration? {
   if @tasks.value_at(u32(task)) is some(found) { found.wait.time_left } else { none }
+}
+
+spec fn Kernel.object_of(self, task: TaskSlot) -> ObjectId? {
+  if @tasks.value_at(u32(task)) is some(found) { found.object } else { none }
 }
 
 spec fn Kernel.places_of(self, task: TaskSlot) -> [(ObjectId, Place)] {
@@ -169,9 +182,17 @@ pub spec fn Kernel.keeps_handles(self, before: Kernel) -> Bool {
   identical(@handles, before.handles)
 }
 
+pub spec fn Kernel.keeps_states(self, before: Kernel) -> Bool { @states == before.states }
+
 spec fn Kernel.keeps_objects_in_use(self, before: Kernel) -> Bool {
   every id: ObjectId {
     if before.references_to(id) > 0 { @states.get(id) == before.states.get(id) }
+  }
+}
+
+spec fn Kernel.opens_no_task(self, before: Kernel) -> Bool {
+  every task: TaskSlot {
+    if before.object_of(task) is none { @object_of(task) is none }
   }
 }
 

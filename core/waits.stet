@@ -18,6 +18,7 @@ type Wait {
 fn Kernel.wait(edit self, task: TaskSlot, call: WaitCall) -> Outcome fails Status {
   proved require @is_sound() and @is_running(task)
   claim @is_sound() and @keeps_other_tasks(old self, task)
+  claim states.leaves_tasks_alone(old @states, @states)
   claim if succeeds { @has_left_task(task, result) }
   claim if fails status { status.is_error() and @is_running(task) }
 
@@ -42,6 +43,7 @@ fn Kernel.wait(edit self, task: TaskSlot, call: WaitCall) -> Outcome fails Statu
     @has_waited(before, task, call, result) and not is_error(result)
   }
 
+  claim if fails status { @has_waited(before, task, call, :done(Reply { status })) }
   claim before.asked_to_sleep(task, call.timeout)
   claim every Host.sleep(_, _) failed errno { fails status and status == errno.status() }
   claim if not before.is_valid_wait(call) or before.can_meet(call, task) or call.timeout == 0s {
@@ -56,6 +58,7 @@ fn Kernel.wait(edit self, task: TaskSlot, call: WaitCall) -> Outcome fails Statu
   prove before.can_meet(call, task) == @can_go_on(task)
   if @try_to_take(task) is some(reply) { return :done(reply) }
   if call.timeout == 0s { return :done(Reply { status: :timed_out }) }
+  prove before.is_valid_wait(call) and not before.can_meet(call, task)
   @join_queues(task)
   @sleep_in_queues(task, call.timeout)
 }
@@ -162,6 +165,7 @@ fn Kernel.try_to_take(edit self, task: TaskSlot) -> Reply? {
   claim @is_well_formed() and @keeps_tasks(old self) and @keeps_references(old self)
   claim (result is not none) == (old self).can_go_on(task)
   claim states.only_uses_up(old @states, @states, task)
+  claim states.leaves_tasks_alone(old @states, @states) and @opens_no_task(old self)
   claim if result is not none { @has_used_up_what_it_needed(old self, task) }
   claim if result is some(reply) {
     @has_taken(old @states, task, reply)
@@ -181,6 +185,7 @@ fn Kernel.try_to_take(edit self, task: TaskSlot) -> Reply? {
       count = wait.wanted.size
       for position in 0..count {
         invariant @is_well_formed() and @keeps_tasks(old self) and @keeps_references(old self)
+        invariant @opens_no_task(old self)
 
         @add_to_held(task, @task(task).wait.wanted[position])
       }
@@ -201,6 +206,7 @@ fn Kernel.join_queues(edit self, task: TaskSlot) {
   for position, id in wait.wanted {
     invariant @has_linked_queues()
     invariant @has_counted_references()
+    invariant @has_linked_task_objects()
     invariant every other in wait.wanted { @references_to(other) > 0 }
     invariant every spot in wait.places {
       spot.0 < @objects.size and @objects[spot.0].waiters.last == spot.1
@@ -225,6 +231,7 @@ fn Kernel.join_queues(edit self, task: TaskSlot) {
     wait.places.push((id, place))
     object.references += 1
     prove @keeps_other_tasks(before, task)
+    proof still_linked(before, self)
     prove @places_of(task) == before.places_of(task) + [(id, place)]
     prove wait.places[wait.places.size - 1].0 == id
   }
@@ -235,20 +242,34 @@ fn Kernel.leave_queues(edit self, task: TaskSlot) {
   claim @is_well_formed() and @places_of(task).size == 0
   claim @keeps_other_tasks(old self, task) and @keeps_wait(old self, task)
   claim @activity_of(task) == (old self).activity_of(task)
-  claim @keeps_others_in_line(old self, task)
+  claim @keeps_others_in_line(old self, task) and @opens_no_task(old self)
 
-  while @task(task).wait.places.pop() is some((id, place)) {
+  while @leave_one_queue(task) is some(id) {
     invariant @is_well_formed()
     invariant @keeps_other_tasks(old self, task) and @keeps_wait(old self, task)
     invariant @activity_of(task) == (old self).activity_of(task)
-    invariant @keeps_others_in_line(old self, task)
+    invariant @keeps_others_in_line(old self, task) and @opens_no_task(old self)
 
-    @waiters.remove(edit @objects[id].waiters, place, proof_only(id))
     spec before = self
     prove before.keeps_other_tasks(old self, task)
     @drop_reference(id)
     proof others_still_kept(old self, before, self, task)
   }
+}
+
+// Returns the object whose queue the task left, and the caller has to drop its reference.
+fn Kernel.leave_one_queue(edit self, task: TaskSlot) -> ObjectId? {
+  proved require @is_well_formed()
+  claim @is_well_formed()
+  claim if result is some(id) { @spare_references(id) > 0 } else { @places_of(task).size == 0 }
+  claim @keeps_other_tasks(old self, task) and @keeps_wait(old self, task)
+  claim @activity_of(task) == (old self).activity_of(task)
+  claim @keeps_others_in_line(old self, task) and @opens_no_task(old self)
+
+  (id, place) = try @task(task).wait.places.pop()
+  @waiters.remove(edit @objects[id].waiters, place, proof_only(id))
+  proof still_linked(old self, self)
+  id
 }
 
 // Returns whether the event was set already. If it was, its waiters are held up by something else.
@@ -258,6 +279,7 @@ fn Kernel.set_event(edit self, id: ObjectId) -> Bool fails Status {
   claim @has_woken_the_released(old self)
   claim @skips_nothing_ready(old self)
   claim @has_released_anyone(old self) or avoids_host()
+  claim states.leaves_tasks_alone(old @states, @states)
   claim succeeds == (old self).is_event(id)
   claim if succeeds { @has_set_event(old self, id, Int(result)) }
   claim if fails status { @has_refused(old self, :done(Reply { status })) }
@@ -279,8 +301,15 @@ fn Kernel.set_event(edit self, id: ObjectId) -> Bool fails Status {
 // Returns the count before. If that wasn't 0, the waiters are held up by something else.
 fn Kernel.post_semaphore(edit self, id: ObjectId, amount: u32) -> u32 fails Status {
   proved require @is_sound()
+  claim @is_sound() and @only_releases(old self)
+  claim @has_woken_the_released(old self)
+  claim @skips_nothing_ready(old self)
+  claim @has_released_anyone(old self) or avoids_host()
+  claim if fails status { @has_refused(old self, :done(Reply { status })) }
+  claim states.leaves_tasks_alone(old @states, @states)
 
   count = @states[id].post(amount)
+  proof one_state_changed(old self, self, id)
   if count == 0 { @release_every_waiter(id) }
   count
 }
@@ -288,7 +317,7 @@ fn Kernel.post_semaphore(edit self, id: ObjectId, amount: u32) -> u32 fails Stat
 // Releases the task that has waited longest, of those whose waits can now be met.
 fn Kernel.release_first_waiter(edit self, id: ObjectId) {
   proved require @is_consistent() and @strands_nobody_without(id) and id < @states.size
-  proved require @states[id] is not :event(:manual, _)
+  proved require not @states[id].can_serve_many()
   claim @is_sound() and @only_releases(old self)
   claim @has_woken_the_released(old self)
   claim @skips_nothing_ready(old self)
@@ -296,6 +325,7 @@ fn Kernel.release_first_waiter(edit self, id: ObjectId) {
   claim @has_released_anyone(old self) or avoids_host()
   claim if (old @objects).get(id) is some(object) and object.waiters.is_empty() { avoids_host() }
   claim @has_offered_to_one(old self, old @states)
+  claim states.leaves_tasks_alone(old @states, @states)
 
   var cursor = @objects[id].waiters.first
   while cursor is some(place) {
@@ -322,31 +352,34 @@ fn Kernel.release_first_waiter(edit self, id: ObjectId) {
 // Releases each task whose wait can now be met, oldest first, until a semaphore's units run out.
 fn Kernel.release_every_waiter(edit self, id: ObjectId) {
   proved require @is_consistent() and @strands_nobody_without(id) and id < @states.size
-  proved require @states[id] is :event(:manual, true)
+  proved require @states[id] is :event(:manual, true) | :semaphore(_)
   claim @is_sound() and @only_releases(old self)
   claim @has_woken_the_released(old self)
   claim @skips_nothing_ready(old self)
   claim @has_released_anyone(old self) or avoids_host()
   claim if (old @objects).get(id) is some(object) and object.waiters.is_empty() { avoids_host() }
   claim @has_offered_to_all(old self, old @states, id)
+  claim states.leaves_tasks_alone(old @states, @states)
 
   var cursor = @objects[id].waiters.first
-  while cursor is some(place) {
+  while cursor is some(place) and not @states[id].is_out_of_units() {
     invariant @is_consistent()
     invariant @only_releases(old self)
     invariant @strands_nobody_without(id)
     invariant @has_offered_to_all(old self, old @states, id)
+    invariant states.leaves_tasks_alone(old @states, @states)
     invariant @has_served(id, cursor)
     invariant if cursor is some(next) { @waiters.is_in(next, id) }
     invariant @has_released_anyone(old self) or avoids_host()
     invariant @has_woken_the_released(old self)
     invariant @skips_nothing_ready(old self)
 
-    if @states[id].is_out_of_units() { return }
     cursor = @waiters.next(place)  // A task that's released gives up its place.
     prove if cursor is some(next) { @waiters.item(next) != @waiters.item(place) }
     spec before = self
     _ = @try_to_release(@waiters.item(place))
+    proof still_offered_to_all(old self, before, self, before.waiters.item(place), id)
+    prove @readies_nothing(before)
     proof still_skips_nothing(old self, before, self, before.waiters.item(place))
   }
 }
@@ -360,6 +393,7 @@ fn Kernel.try_to_release(edit self, task: TaskSlot) -> Bool {
   claim @keeps_others_in_line(old self, task)
   claim result == (old self).can_go_on(task) and result != @is_waiting(task)
   claim states.only_uses_up(old @states, @states, task)
+  claim states.leaves_tasks_alone(old @states, @states) and @opens_no_task(old self)
   claim if result { @has_used_up_what_it_needed(old self, task) }
 
   // A task that stays asleep consumes nothing, and one that's released is woken.
