@@ -61,6 +61,7 @@ internal fn Kernel.end_task(edit self, task: TaskSlot, ending: Ending) {
   claim @is_sound()
   claim @activity_of(task) is none and @only_releases_others(old self, task)
   claim @has_marked_ended(old self, task, ending)
+  claim @gives_back_no_unit(old self, task)
   claim @has_woken_the_released(old self)
   claim @skips_nothing_ready(old self)
 
@@ -81,10 +82,12 @@ internal fn Kernel.end_task(edit self, task: TaskSlot, ending: Ending) {
     }
   }
 
+  prove @gives_back_no_unit(old self, task)
   @announce_end(task, ending)
   spec announced = self
   _ = @tasks.remove(u64(@id_of(task)))
   prove @keeps_other_tasks(announced, task)
+  prove @hands_out_nothing(announced)
   proof still_linked(announced, self)
   prove @has_linked_queues()
   prove @has_counted_references()

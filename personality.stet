@@ -46,6 +46,7 @@ pub fn Layer.end_task(edit self, task: TaskId) fails Misuse uses Host {
     succeeds
       and @kernel.only_releases_others(old @kernel, slot)
       and @kernel.has_marked_ended(old @kernel, slot, :stopped)
+      and @kernel.gives_back_no_unit(old @kernel, slot)
   }
 
   claim never uses Host except [Kernel.end_task]

@@ -20,6 +20,7 @@ fn Kernel.announce_end(edit self, task: TaskSlot, ending: Ending) {
   claim @has_woken_the_released(old self)
   claim @skips_nothing_ready(old self)
   claim @has_marked_ended(old self, task, ending) and @object_of(task) is none
+  claim @keeps_units(old self)
 
   var offers = @give_up_locks(task)
   @mark_ended(task, ending, edit offers)
@@ -33,6 +34,7 @@ fn Kernel.serve_offers(edit self, edit offers: Heap<Offer>) {
   claim @has_woken_the_released(old self)
   claim @skips_nothing_ready(old self)
   claim states.leaves_tasks_alone(old @states, @states) and @opens_no_task(old self)
+  claim @keeps_units(old self)
 
   while offers.pop(is_earlier) is some(offer) {
     invariant @is_consistent() and @only_releases(old self)
@@ -41,6 +43,7 @@ fn Kernel.serve_offers(edit self, edit offers: Heap<Offer>) {
     invariant @strands_nobody_but_for(offers.items())
     invariant every pending in offers.items() { @is_valid_offer(pending) }
     invariant states.leaves_tasks_alone(old @states, @states) and @opens_no_task(old self)
+    invariant @keeps_units(old self)
 
     if @advance_offer(offer) is some(rest) { offers.push(rest, is_earlier) }
   }
@@ -53,6 +56,7 @@ fn Kernel.give_up_locks(edit self, task: TaskSlot) -> Heap<Offer> {
   claim @strands_nobody_but_for(result.items())
   claim every offer in result.items() { @is_new_offer(offer) }
   claim states.leaves_tasks_alone(old @states, @states)
+  claim @keeps_units(old self)
 
   var offers = Heap<Offer>()
   while @task(task).held_locks.first is some(place) {
@@ -60,6 +64,7 @@ fn Kernel.give_up_locks(edit self, task: TaskSlot) -> Heap<Offer> {
     invariant @strands_nobody_but_for(offers.items())
     invariant every offer in offers.items() { @is_new_offer(offer) }
     invariant states.leaves_tasks_alone(old @states, @states)
+    invariant @keeps_units(old self)
 
     lock = @held_locks.item(place)
     if @states[lock] is not :held_lock(_, _) { panic("only a held lock is in a task's list") }
@@ -79,6 +84,7 @@ fn Kernel.mark_ended(edit self, task: TaskSlot, ending: Ending, edit offers: Hea
   claim @strands_nobody_but_for(offers.items())
   claim every offer in offers.items() { @is_new_offer(offer) }
   claim @has_marked_ended(old self, task, ending) and @object_of(task) is none
+  claim @keeps_units(old self)
 
   object = @task(task).object.take() else return
   @states[object] = :ended_task(ending)
@@ -93,6 +99,7 @@ fn Kernel.advance_offer(edit self, offer: Offer) -> Offer? {
   claim @has_woken_the_released(old self)
   claim @skips_nothing_ready(old self)
   claim @readies_nothing(old self)
+  claim @keeps_units(old self)
   claim states.leaves_tasks_alone(old @states, @states) and @opens_no_task(old self)
   claim every other: Offer {
     if (old self).is_valid_offer(other) { @is_valid_offer(other) }

@@ -57,6 +57,7 @@ fn Kernel.close(edit self, handle: Handle) fails Status {
 fn Kernel.drop_reference(edit self, id: ObjectId) {
   proved require @is_well_formed() and @spare_references(id) > 0
   claim @is_well_formed() and @keeps_tasks(old self) and @opens_no_task(old self)
+  claim @hands_out_nothing(old self)
 
   @objects[id].references -= 1
   if @objects[id].references > 0 { return }
@@ -71,7 +72,7 @@ fn Kernel.free(edit self, id: ObjectId) {
   proved require @references_to(id) == 0 and not @vacant_objects.has(id)
   proved require if @states[id] is :live_task(task) { @object_of(task) == id }
   claim @is_well_formed() and @keeps_tasks(old self) and @opens_no_task(old self)
-  claim @keeps_references(old self)
+  claim @keeps_references(old self) and @hands_out_nothing(old self)
 
   if @states[id] is :held_lock(owner, _) { @remove_from_held(owner, id) }
   if @states[id] is :live_task(task) { @task(task).object = none }

@@ -189,3 +189,13 @@ proof fn still_linked(before: Kernel, after: Kernel) {
 
   claim after.has_linked_task_objects()
 }
+
+proof fn took_what_it_was_handed(before: Kernel, after: Kernel, task: TaskSlot, reply: Reply) {
+  require after.activity_of(task) == Activity.released(reply)
+  require after.has_taken(before.states, task, reply)
+  require every id: ObjectId {
+    after.handed_out(id) == before.handed_out(id) + Int(after.was_handed(task, id))
+  }
+
+  claim after.keeps_units(before)
+}

@@ -42,7 +42,7 @@ fn Kernel.release_lock(edit self, task: TaskSlot, id: ObjectId) -> Int fails Sta
 fn Kernel.add_to_held(edit self, task: TaskSlot, id: ObjectId) {
   proved require @is_well_formed()
   claim @is_well_formed() and @keeps_tasks(old self) and @keeps_references(old self)
-  claim @opens_no_task(old self)
+  claim @opens_no_task(old self) and @hands_out_nothing(old self)
 
   if @states[id] is :held_lock(_, 1) {
     @objects[id].held_at =
@@ -53,6 +53,7 @@ fn Kernel.add_to_held(edit self, task: TaskSlot, id: ObjectId) {
 fn Kernel.remove_from_held(edit self, task: TaskSlot, id: ObjectId) {
   proved require @is_well_formed()
   claim @is_well_formed() and @keeps_tasks(old self) and @keeps_references(old self)
+  claim @hands_out_nothing(old self)
 
   place = @objects[id].held_at.take() else panic("a held lock is in its owner's list")
   @held_locks.remove(edit @tasks.at(u32(task)).held_locks, place, proof_only(u32(task)))

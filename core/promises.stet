@@ -12,7 +12,7 @@ pub spec fn Kernel.has_carried_out(
   outcome: Outcome,
 ) -> Bool {
   @has_left_task(task, outcome) and @only_releases_others(before, task) and match call {
-    :exit | :exit_with(_) => outcome is :ended
+    :exit | :exit_with(_) => outcome is :ended and @gives_back_no_unit(before, task)
     :exit_code(handle) => identical(self, before) and outcome == :done(before.exit_code_of(handle))
     :wait(wait) => @keeps_other_tasks(before, task)
       and @keeps_handles(before)
@@ -38,7 +38,7 @@ pub spec fn Kernel.has_carried_out(
     } else {
       @has_refused(before, outcome)
     }
-    :post_semaphore(_, _) => outcome is :done(_)
+    :post_semaphore(handle, amount) => @has_answered_post(before, handle, amount, outcome)
     :close(_)
       | :duplicate(_)
       | :open_task(_)
@@ -205,7 +205,7 @@ spec fn Kernel.has_set_event(self, before: Kernel, id: ObjectId, value: Int) -> 
   offered = before.states.with_item_at(id, :event(reset, true))
   value == Int(was_set)
     and if reset is :manual {
-      @has_offered_to_all(before, offered, id)
+      @has_offered_to_all(before, offered, id) and @keeps_units(before)
     } else {
       @has_offered_to_one(before, offered)
     }
@@ -228,6 +228,46 @@ spec fn Kernel.has_released_lock(self, before: Kernel, id: ObjectId, holds: Int)
       @states == before.states.with_item_at(id, :held_lock(owner, depth - 1))
         and @keeps_tasks(before)
     }
+}
+
+spec fn Kernel.has_answered_post(
+  self,
+  before: Kernel,
+  handle: Handle,
+  amount: u32,
+  outcome: Outcome,
+) -> Bool {
+  :done(reply) = outcome else return false
+  id = before.object_named(handle)
+    else return reply == Reply { status: :bad_handle } and identical(self, before)
+  if before.refusal_to_post(id, amount) is some(status) {
+    reply == Reply { status } and identical(self, before)
+  } else {
+    reply.status is :ok and @has_posted(before, id, amount, Int(reply.value))
+  }
+}
+
+spec fn Kernel.refusal_to_post(self, id: ObjectId, amount: Int) -> Status? {
+  some(:semaphore(semaphore)) = @states.get(id) else return :wrong_type
+  if amount == 0 { return :bad_argument }
+  if semaphore.count + amount > semaphore.limit { :limit_exceeded } else { none }
+}
+
+// Each unit that's posted is either in the count, or was handed to a sleeper that it released.
+spec fn Kernel.has_posted(self, before: Kernel, id: ObjectId, amount: Int, value: Int) -> Bool {
+  before.states.get(id) is some(:semaphore(semaphore))
+    and value == semaphore.count
+    and @has_offered_to_all(before, before.states, id)
+    and every other: ObjectId {
+      @has_gained_units(before, other, if other == id { amount } else { 0 })
+    }
+}
+
+// The units that an ending task was handed go with it, and all the others are accounted for.
+pub spec fn Kernel.gives_back_no_unit(self, before: Kernel, task: TaskSlot) -> Bool {
+  every id: ObjectId {
+    @has_gained_units(before, id, -Int(before.was_handed(task, id)))
+  }
 }
 
 // At most one task was released, and it took just what it waited for from the `offered` states.

@@ -211,3 +211,38 @@ spec fn Kernel.keeps_others_in_line(self, before: Kernel, task: TaskSlot) -> Boo
         and entry.item == task)
   }
 }
+
+// These count a semaphore's units. One that a sleeper is released with counts as handed out until
+// that task is resumed or ends, so releasing a sleeper leaves the total as it was.
+
+spec fn Kernel.keeps_units(self, before: Kernel) -> Bool {
+  every id: ObjectId { @has_gained_units(before, id, 0) }
+}
+
+spec fn Kernel.has_gained_units(self, before: Kernel, id: ObjectId, gain: Int) -> Bool {
+  if before.states.get(id) is some(:semaphore(earlier)) {
+    @states.get(id) is some(:semaphore(later))
+      and later.limit == earlier.limit
+      and later.count + @handed_out(id) == earlier.count + before.handed_out(id) + gain
+  }
+}
+
+spec fn Kernel.hands_out_nothing(self, before: Kernel) -> Bool {
+  every id: ObjectId { @handed_out(id) == before.handed_out(id) }
+}
+
+spec fn Kernel.handed_out(self, id: ObjectId) -> Int { @tasks.count(task => task.was_handed(id)) }
+
+spec fn Kernel.was_handed(self, task: TaskSlot, id: ObjectId) -> Bool {
+  @tasks.value_at(u32(task)) is some(found) and found.was_handed(id)
+}
+
+// Whether the task has been released from a wait, with a reply that says it took the object.
+spec fn Task.was_handed(self, id: ObjectId) -> Bool {
+  @activity is :released(reply)
+    and if @wait.mode is :all {
+      @wait.wanted.has(id)
+    } else {
+      @wait.wanted.get(Int(reply.value)) == id
+    }
+}

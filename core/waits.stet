@@ -166,6 +166,7 @@ fn Kernel.try_to_take(edit self, task: TaskSlot) -> Reply? {
   claim (result is not none) == (old self).can_go_on(task)
   claim states.only_uses_up(old @states, @states, task)
   claim states.leaves_tasks_alone(old @states, @states) and @opens_no_task(old self)
+  claim @hands_out_nothing(old self)
   claim if result is not none { @has_used_up_what_it_needed(old self, task) }
   claim if result is some(reply) {
     @has_taken(old @states, task, reply)
@@ -185,7 +186,7 @@ fn Kernel.try_to_take(edit self, task: TaskSlot) -> Reply? {
       count = wait.wanted.size
       for position in 0..count {
         invariant @is_well_formed() and @keeps_tasks(old self) and @keeps_references(old self)
-        invariant @opens_no_task(old self)
+        invariant @opens_no_task(old self) and @hands_out_nothing(old self)
 
         @add_to_held(task, @task(task).wait.wanted[position])
       }
@@ -243,12 +244,14 @@ fn Kernel.leave_queues(edit self, task: TaskSlot) {
   claim @keeps_other_tasks(old self, task) and @keeps_wait(old self, task)
   claim @activity_of(task) == (old self).activity_of(task)
   claim @keeps_others_in_line(old self, task) and @opens_no_task(old self)
+  claim @hands_out_nothing(old self)
 
   while @leave_one_queue(task) is some(id) {
     invariant @is_well_formed()
     invariant @keeps_other_tasks(old self, task) and @keeps_wait(old self, task)
     invariant @activity_of(task) == (old self).activity_of(task)
     invariant @keeps_others_in_line(old self, task) and @opens_no_task(old self)
+    invariant @hands_out_nothing(old self)
 
     spec before = self
     prove before.keeps_other_tasks(old self, task)
@@ -265,6 +268,7 @@ fn Kernel.leave_one_queue(edit self, task: TaskSlot) -> ObjectId? {
   claim @keeps_other_tasks(old self, task) and @keeps_wait(old self, task)
   claim @activity_of(task) == (old self).activity_of(task)
   claim @keeps_others_in_line(old self, task) and @opens_no_task(old self)
+  claim @hands_out_nothing(old self)
 
   (id, place) = try @task(task).wait.places.pop()
   @waiters.remove(edit @objects[id].waiters, place, proof_only(id))
@@ -305,8 +309,14 @@ fn Kernel.post_semaphore(edit self, id: ObjectId, amount: u32) -> u32 fails Stat
   claim @has_woken_the_released(old self)
   claim @skips_nothing_ready(old self)
   claim @has_released_anyone(old self) or avoids_host()
-  claim if fails status { @has_refused(old self, :done(Reply { status })) }
   claim states.leaves_tasks_alone(old @states, @states)
+  claim if succeeds {
+    (old self).refusal_to_post(id, amount) is none and @has_posted(old self, id, amount, result)
+  }
+
+  claim if fails status {
+    (old self).refusal_to_post(id, amount) == status and identical(self, old self)
+  }
 
   count = @states[id].post(amount)
   proof one_state_changed(old self, self, id)
@@ -359,6 +369,7 @@ fn Kernel.release_every_waiter(edit self, id: ObjectId) {
   claim @has_released_anyone(old self) or avoids_host()
   claim if (old @objects).get(id) is some(object) and object.waiters.is_empty() { avoids_host() }
   claim @has_offered_to_all(old self, old @states, id)
+  claim @keeps_units(old self)
   claim states.leaves_tasks_alone(old @states, @states)
 
   var cursor = @objects[id].waiters.first
@@ -367,6 +378,7 @@ fn Kernel.release_every_waiter(edit self, id: ObjectId) {
     invariant @only_releases(old self)
     invariant @strands_nobody_without(id)
     invariant @has_offered_to_all(old self, old @states, id)
+    invariant @keeps_units(old self)
     invariant states.leaves_tasks_alone(old @states, @states)
     invariant @has_served(id, cursor)
     invariant if cursor is some(next) { @waiters.is_in(next, id) }
@@ -394,6 +406,7 @@ fn Kernel.try_to_release(edit self, task: TaskSlot) -> Bool {
   claim result == (old self).can_go_on(task) and result != @is_waiting(task)
   claim states.only_uses_up(old @states, @states, task)
   claim states.leaves_tasks_alone(old @states, @states) and @opens_no_task(old self)
+  claim @keeps_units(old self)
   claim if result { @has_used_up_what_it_needed(old self, task) }
 
   // A task that stays asleep consumes nothing, and one that's released is woken.
@@ -407,7 +420,13 @@ fn Kernel.try_to_release(edit self, task: TaskSlot) -> Bool {
 
   reply = @try_to_take(task) else return false
   @leave_queues(task)
+  spec before = self
   @task(task).activity = :released(reply)
+  prove every id: ObjectId {
+    @handed_out(id) == before.handed_out(id) + Int(@was_handed(task, id))
+  }
+
+  proof took_what_it_was_handed(old self, self, task, reply)
   Host.wake(@id_of(task))
   true
 }
