@@ -1,9 +1,10 @@
 # personality
 
 A compatibility layer that runs tasks written for one invented kernel, the *guest*, on another, the
-*host*. The guest has handles, self-resetting events, recursive locks, streams, and waits for any or
-all of several objects. The host can only put a task to sleep, wake it, and move bytes through
-channels. The layer unpacks each guest call, carries it out, and translates the host's errors.
+*host*. The guest has handles, self-resetting events, recursive locks, semaphores, streams, and
+waits for any or all of several objects, tasks included. The host can only put a task to sleep, wake
+it, and move bytes through channels. The layer unpacks each guest call, carries it out, and
+translates the host's errors.
 
 ## Getting started
 
@@ -36,7 +37,8 @@ task 0: set_event(#0) -> ok, 0
 task 1: resumed after 0s -> ok, 0
 ```
 
-demo/main.stet is a longer example, a print spooler. `stet build demo/main.stet -o tmp/demo` builds it.
+demo/main.stet is a longer example, a print spooler with a pool of workers.
+`stet build demo/main.stet -o tmp/demo` builds it.
 
 ## With a host of your own
 
@@ -58,7 +60,8 @@ A layer doesn't close the channels that its guest leaves open, so that provider 
 ## The guest's calls
 
 A packet is a byte for the call's number, a byte of flags, and the arguments, big-endian and
-unpadded. A handle or a task id has 8 bytes, and any other argument has 4. packets.stet builds them.
+unpadded. A handle or a task id has 8 bytes, and any other argument has 4. packets.stet builds
+each of them.
 
 | Number | Call | Flags | Arguments | The reply's value |
 |-|-|-|-|-|
@@ -108,8 +111,9 @@ The host is only called to put a task to sleep, to wake one, or for a stream. A 
 of those takes about 13 ns with tracing off. Blocking, waking and resuming a task take about 60 ns
 together on the simulated host. test/large.stet times these, and a million tasks or objects.
 
-A wait takes time in proportion to its list. Setting an event or freeing a lock also has to pass
-over each wait for all that's ahead in the queue and still held up by something else. Each transfer
+A wait takes time in proportion to its list. A call that makes an object ready also has to pass
+over each wait for all that's ahead in the queue and still held up by something else. A post stops
+at the waiter that takes its last unit, and its time doesn't depend on its amount. Each transfer
 on the simulated host wakes every task that's blocked on its channel, so thousands of them are slow.
 
 ## What's proved
@@ -131,9 +135,9 @@ core/promises.stet says what each call does, and core/invariants.stet what holds
 - **A sleeping task's list is kept intact** by every method of `Layer`, and no object on it is
   reused. The function that releases a sleeper follows the two rules above, and `Layer.resume` gives
   the task the reply that it was released with. This is followed all the way from a packet that sets
-  a self-resetting event or releases a lock. For a manual event, so are the position that a wait for
-  any reports, and that those left asleep take nothing. That a manual event or a task's end releases
-  sleepers only through that function is only tested.
+  a self-resetting event or releases a lock. For a manual event or a post, so are the position that
+  a wait for any reports, and that those left asleep take nothing. That a manual event, a post or a
+  task's end releases sleepers only through that function is only tested.
 - **Setting a self-resetting event releases at most one waiter,** and wakes at most one task. If it
   releases nobody, the event stays set.
 - **Host error numbers never reach the guest in a reply.** If the host fails, the reply's status is
@@ -147,15 +151,23 @@ core/promises.stet says what each call does, and core/invariants.stet what holds
   reported add up to its timeout.
 - **Locks.** No wait takes a lock that another task holds. Only its owner can release one, and only
   the last release frees it.
-- **Handles.** Creating an event or a lock always gives a handle that wasn't open, to a new object
-  of the kind and in the state that was asked for. A duplicate names the same object as its
-  original. A handle names one object until it's closed. That a closed one is never issued again is
-  only tested.
+- **No unit of a semaphore is lost or made up.** Its count stays between 0 and its limit. It rises
+  only by the amount of a post that's accepted, and falls by just 1 for each wait that takes it,
+  however many sleepers one call releases. A task's end gives no unit back. A post is refused just
+  when NOTES.md says, with the status that it gives, and then changes nothing.
+- **A task's handle is ready just when that task has ended,** and then its exit code never changes.
+  `exit_code` gives the code that the task exited with, `stopped` or `still_running`, as above.
+  `open_task` succeeds just when its id names a task, and all of a task's handles name one object.
+- **Handles.** Creating an event, a lock or a semaphore with a valid count and limit always gives a
+  handle that wasn't open, to a new object of the kind and in the state that was asked for. A
+  duplicate names the same object as its original. A handle names one object until it's closed. That
+  a closed one is never issued again is only tested.
 - **A task that's ended in its sleep** is woken on the host, and resuming it returns `:ended` as
   long as its id names no task. That ids are never issued again is only tested.
-- **The host isn't called** to create an event or a lock, reset an event or duplicate a handle. Nor
-  is it for a bad packet, a wait that's invalid, can be met at once or has a timeout of 0, or a set
-  or a release that frees no waiter. For `close` and `exit` this is only tested.
+- **The host isn't called** to create an event, a lock or a semaphore, reset an event, duplicate a
+  handle, open a task or read its exit code. Nor is it for a bad packet, a wait that's invalid, can
+  be met at once or has a timeout of 0, or a set, a release or a post that frees no waiter. For
+  `close`, `exit` and `exit_with` this is only tested.
 - **The decoder** accepts just the packets in the table above, and reads each field as the table
   says. No packet can make it panic or allocate.
 
@@ -164,22 +176,23 @@ proved to reach the host only through the kernel and to return its outcome, and 
 to pass on each call and its result. That the recorder leaves a read's bytes alone is only tested.
 
 The proofs don't say that a call returns, apart from the decoder's not panicking. Indexes inside the
-kernel, and the byte counts that a host returns, are checked at run time. The proofs also take for
-granted that the host ends a sleep when it should, and that the scheduler then resumes the task.
+kernel, the byte counts that a host returns, and that what an ending task gives up is a held lock,
+are checked at run time. The proofs also take for granted that the host ends a sleep when it should,
+and that the scheduler then resumes the task.
 
 `stet prove` takes about five minutes on a new machine. Commit what it saves in proofs/found/.
 
 ## What's only tested
 
 Besides what's named above: the order in which waiters are released, that unused objects are freed,
-which channel a stream uses, the bytes that streams move and when they block, that a host's error
-leaves the guest's memory alone, the functions that build packets, the trace's text and the
-simulated host.
+how long a post takes, which channel a stream uses, the bytes that streams move and when they block,
+that a host's error leaves the guest's memory alone, the functions that build packets, the trace's
+text and the simulated host.
 
 - Each status's code is compared with a fixed list, since old programs rely on them.
-- Random calls on events and locks are compared with a plain model, including how often they call
-  the host. They use up to 60 tasks, lists of up to 24 handles, and timeouts of up to 46 days.
-  Others, with streams too, run on a host that fails at random.
+- Random calls on events, locks, semaphores and tasks are compared with a plain model, including how
+  often they call the host. They use up to 60 tasks, lists of up to 24 handles, and timeouts of up
+  to 46 days. Others, with streams too, run on a host that fails at random.
 - Random reads and writes of up to 200 KB are compared with a model of a pipe, traced and untraced,
   along with all of the guest's memory. Each of those channels has one reader and one writer.
 - Queues, lists and recursive holds are tried at sizes up to 1,025, and test/large.stet tries queues
