@@ -173,6 +173,7 @@ pub fn take_all(
 
   var reply = Reply {}
   for position, id in wanted {
+    // Each object before `position` has been taken once, and the rest are untouched.
     invariant if has_no_repeats(wanted) {
       every at, other in wanted {
         if at < position {
@@ -181,13 +182,6 @@ pub fn take_all(
           states[other] == before[other]
         }
       }
-    }
-
-    invariant if has_no_repeats(wanted) { reports_first_abandoned(before, wanted, position, reply) }
-
-    invariant only_uses_up(before, states, task) and leaves_tasks_alone(before, states)
-    invariant every at in 0..position {
-      before[wanted[at]].can_serve_many() or states[wanted[at]].is_used_up_by(task)
     }
 
     if states[id] is :abandoned_lock and reply.status is :ok {

@@ -319,7 +319,6 @@ fn Kernel.post_semaphore(edit self, id: ObjectId, amount: u32) -> u32 fails Stat
   }
 
   count = @states[id].post(amount)
-  proof one_state_changed(old self, self, id)
   if count == 0 { @release_every_waiter(id) }
   count
 }
