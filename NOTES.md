@@ -1,11 +1,21 @@
 # Notes
 
+## Open questions
+The ticket for `pulse_event` says that every task that's waiting on the event goes on. In two cases
+that would break a rule below, which SPEC.md gives and the ticket doesn't name, so the rule is kept.
+
+- **Should a pulse of a self-resetting event release all of its waiters?** A pulse sets the event,
+  so by rule 3 it releases only the oldest waiter who can go on. A clock that drives several workers
+  needs a manual event, or an event for each.
+- **Should a pulse release a wait for all whose other objects aren't ready?** By rule 1 that wait
+  can't take the event alone. So it stays asleep, takes nothing, and misses the pulse.
+
 ## Rules that always hold
 The rules about waits cover events, locks, semaphores and tasks, in any mix.
 
 1. A wait for all objects consumes nothing until it can take every one.
 2. A wait for any reports the first ready object in the caller's list, and takes only that one.
-3. Setting a self-resetting event releases at most one waiter.
+3. Setting a self-resetting event releases at most one waiter, and so does pulsing it.
 4. Host error numbers never reach the guest.
 5. A lock has one owner at a time, until that task has released it as often as it took it, or ends.
 6. No task stays asleep when it could have what it waits for.
@@ -17,6 +27,7 @@ The rules about waits cover events, locks, semaphores and tasks, in any mix.
     less the waits that took it, and lies between 0 and its limit.
 12. A task's handle is ready just when that task has ended, and from then on its exit code never
     changes.
+13. When a pulse returns, its event is unset, so no wait that begins afterwards is met by it.
 
 ## Other rules
 - Waiters are served oldest first. A wait for all that can't be met is passed over, and may starve.
@@ -25,6 +36,10 @@ The rules about waits cover events, locks, semaphores and tasks, in any mix.
 - An event's setting or a semaphore's unit stays used up when its taker ends, even if that task was
   never resumed.
 - Setting an event that's already set does nothing. Settings aren't counted.
+- A pulse is a set and then a reset, with nothing between them. So it releases just the waiters that
+  a set would, with the same replies, and they keep those however late they're resumed.
+- Any task may pulse either kind of event. A pulse is checked for `bad_handle` and then
+  `wrong_type`, and one that's refused changes nothing.
 - A semaphore's limit is at least 1, and at least its first count, or it's `bad_argument`.
 - Any task may post. A post is checked for `bad_handle`, `wrong_type`, `bad_argument` (an amount of
   0) and `limit_exceeded`, in that order. The limit applies even if sleepers would take the excess.
