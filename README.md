@@ -74,6 +74,7 @@ each of them.
 | 0x10 | `create_event` | 1 manual, 2 set | | A handle |
 | 0x11 | `set_event` | | handle | 1 if it was set before |
 | 0x12 | `reset_event` | | handle | 1 if it was set before |
+| 0x13 | `pulse_event` | | handle | 1 if it was set before |
 | 0x20 | `create_lock` | 1 held | | A handle |
 | 0x21 | `release_lock` | | handle | The holds that are left |
 | 0x30 | `wait_any`, `wait_all` | 1 all | timeout, count, handles | See below |
@@ -87,6 +88,10 @@ A task takes a lock by waiting for it. A timeout is in milliseconds: 0 never blo
 never gives up. A wait for any replies with the position of the object that it took, and a wait for
 all with 0. A wait that takes a lock whose owner has ended has the status `abandoned`, and the
 position of the first such lock. guest.stet lists the statuses and their codes.
+
+A pulse sets an event for just an instant, and always leaves it unset. On a manual event it releases
+every waiter who can go on, oldest first, and on a self-resetting one only the oldest of those. A
+wait for all whose other objects aren't ready stays asleep, and misses the pulse.
 
 A semaphore is ready while its count is above 0, and a wait takes one unit of it. A post that would
 take the count above the limit is `limit_exceeded`, and changes nothing.

@@ -188,6 +188,7 @@ fn Kernel.execute(edit self, task: TaskSlot, call: Call, edit memory: [u8]) -> O
     :create_event(reset, is_set) => u64(@open_handle(@create(:event(reset, is_set))))
     :set_event(handle) => u64(Int(@set_event(@resolve(handle))))
     :reset_event(handle) => u64(Int(@states[@resolve(handle)].change_event(false)))
+    :pulse_event(handle) => u64(Int(@pulse_event(@resolve(handle))))
     :create_lock(is_held) => u64(@open_handle(@create_lock(task, is_held)))
     :release_lock(handle) => u64(@release_lock(task, @resolve(handle)))
     :wait(wait) => return @wait(task, wait)

@@ -57,6 +57,10 @@ pub fn set_event(event: Handle) -> List<u8> { on_handle(0x11, event) }
 // Replies with 1 if the event was set before the call.
 pub fn reset_event(event: Handle) -> List<u8> { on_handle(0x12, event) }
 
+// Sets the event and resets it, with nothing in between. That releases the waiters that `set_event`
+// would, so at most one if it resets itself. Replies with 1 if the event was set before the call.
+pub fn pulse_event(event: Handle) -> List<u8> { on_handle(0x13, event) }
+
 // Replies with a handle to a new recursive lock. A task takes a lock by waiting for it.
 pub fn create_lock(is_held: Bool = false) -> List<u8> { [0x20, u8(Int(is_held))] }
 

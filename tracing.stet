@@ -64,6 +64,7 @@ fn describe_call(call: Call) -> Text {
     :create_event(reset, is_set) => "create_event({reset}, {if is_set { "set" } else { "unset" }})"
     :set_event(event) => "set_event({handle_name(event)})"
     :reset_event(event) => "reset_event({handle_name(event)})"
+    :pulse_event(event) => "pulse_event({handle_name(event)})"
     :create_lock(is_held) => "create_lock({if is_held { "held" } else { "free" }})"
     :release_lock(lock) => "release_lock({handle_name(lock)})"
     :wait(wait) => {

@@ -17,6 +17,7 @@ pub type Call =
   | create_event(Reset, Bool)
   | set_event(Handle)
   | reset_event(Handle)
+  | pulse_event(Handle)
   | create_lock(Bool)
   | release_lock(Handle)
   | wait(WaitCall)
@@ -73,6 +74,7 @@ pub fn decode(packet: [u8]) -> Call fails Status {
     }
     0x11 => :set_event(decode_handle(flags, arguments))
     0x12 => :reset_event(decode_handle(flags, arguments))
+    0x13 => :pulse_event(decode_handle(flags, arguments))
     0x20 => {
       if flags > 1 or not arguments.is_empty() { fail :bad_packet }
       :create_lock(flags == 1)
@@ -124,7 +126,7 @@ spec fn is_well_formed(packet: [u8]) -> Bool {
   [number, flags, ..] = packet else return false
   match number {
     0x01 => flags == 0 and packet.size == 2
-    0x02 | 0x03 | 0x04 | 0x06 | 0x11 | 0x12 | 0x21 => flags == 0 and packet.size == 10
+    0x02 | 0x03 | 0x04 | 0x06 | 0x11 | 0x12 | 0x13 | 0x21 => flags == 0 and packet.size == 10
     0x05 => flags == 0 and packet.size == 6
     0x10 => flags <= 3 and packet.size == 2
     0x20 => flags <= 1 and packet.size == 2
@@ -150,6 +152,7 @@ spec fn spells(packet: [u8], call: Call) -> Bool {
       number == 0x10 and flags == Int(reset is :manual) + 2 * Int(is_set)
     :set_event(handle) => number == 0x11 and has_handle(packet, 2, handle)
     :reset_event(handle) => number == 0x12 and has_handle(packet, 2, handle)
+    :pulse_event(handle) => number == 0x13 and has_handle(packet, 2, handle)
     :create_lock(is_held) => number == 0x20 and flags == Int(is_held)
     :release_lock(handle) => number == 0x21 and has_handle(packet, 2, handle)
     :wait(wait) => number == 0x30 and flags == Int(wait.mode is :all) and has_wait(packet, wait)

@@ -8,6 +8,7 @@ test "each call has the layout that the README gives" {
   expect_layout(packets.create_event(:automatic, true), [0x10, 2], :create_event(:automatic, true))
   expect_layout(packets.set_event(sample), [0x11, 0, 1, 2, 3, 4, 5, 6, 7, 8], :set_event(sample))
   expect_layout(packets.reset_event(9), [0x12, 0, 0, 0, 0, 0, 0, 0, 0, 9], :reset_event(9))
+  expect_layout(packets.pulse_event(9), [0x13, 0, 0, 0, 0, 0, 0, 0, 0, 9], :pulse_event(9))
   expect_layout(packets.create_lock(), [0x20, 0], :create_lock(false))
   expect_layout(packets.create_lock(is_held: true), [0x20, 1], :create_lock(true))
   expect_layout(packets.release_lock(9), [0x21, 0, 0, 0, 0, 0, 0, 0, 0, 9], :release_lock(9))
@@ -87,6 +88,7 @@ const samples: List<(List<u8>, u8)> = [
   (packets.create_event(:manual), 4),
   (packets.set_event(sample), 1),
   (packets.reset_event(sample), 1),
+  (packets.pulse_event(sample), 1),
   (packets.create_lock(), 2),
   (packets.release_lock(sample), 1),
   (packets.wait_any([sample, sample]), 2),

@@ -31,6 +31,13 @@ pub spec fn Kernel.has_carried_out(
     } else {
       @has_refused(before, outcome)
     }
+    :pulse_event(handle) => if before.object_named(handle) is some(id) and before.is_event(id) {
+      outcome is :done(reply)
+        and reply.status is :ok
+        and @has_pulsed_event(before, id, Int(reply.value))
+    } else {
+      @has_refused(before, outcome)
+    }
     :release_lock(handle) => if before.object_named(handle) is some(id) and before.owns(task, id) {
       outcome is :done(reply)
         and reply.status is :ok
@@ -218,6 +225,12 @@ spec fn Kernel.has_reset_event(self, before: Kernel, id: ObjectId, value: Int) -
     and @keeps_tasks(before)
 }
 
+spec fn Kernel.has_pulsed_event(self, before: Kernel, id: ObjectId, value: Int) -> Bool {
+  before.states.get(id) is some(:event(reset, was_set))
+    and value == Int(was_set)
+    and @states.get(id) == State.event(reset, false)
+}
+
 // Only the last release frees a lock, and then it goes to at most one waiter.
 spec fn Kernel.has_released_lock(self, before: Kernel, id: ObjectId, holds: Int) -> Bool {
   before.states.get(id) is some(:held_lock(owner, depth))
@@ -355,7 +368,8 @@ spec fn Kernel.needed_host(self, before: Kernel, task: TaskSlot, call: Call) -> 
       | :create_semaphore(_, _) => false
     :wait(wait) =>
       before.is_valid_wait(wait) and not before.can_meet(wait, task) and wait.timeout != 0s
-    :set_event(_) | :release_lock(_) | :post_semaphore(_, _) => @has_released_anyone(before)
+    :set_event(_) | :pulse_event(_) | :release_lock(_) | :post_semaphore(_, _) =>
+      @has_released_anyone(before)
     :exit
       | :exit_with(_)
       | :close(_)

@@ -302,6 +302,16 @@ fn Kernel.set_event(edit self, id: ObjectId) -> Bool fails Status {
   false
 }
 
+// Returns whether the event was set before. Those whom the setting releases have their replies by
+// the time of the reset, so it can't undo them.
+fn Kernel.pulse_event(edit self, id: ObjectId) -> Bool fails Status {
+  proved require @is_sound()
+
+  was_set = @set_event(id)
+  _ = @states[id].change_event(false)
+  was_set
+}
+
 // Returns the count before. If that wasn't 0, the waiters are held up by something else.
 fn Kernel.post_semaphore(edit self, id: ObjectId, amount: u32) -> u32 fails Status {
   proved require @is_sound()

@@ -102,3 +102,24 @@ test "the trace shows calls on semaphores and tasks" {
     task 0: exit_code(#1) -> ok, 7
     """
 }
+
+test "the trace shows a pulse" {
+  var sim = Simulator {}
+  (clock, ann) = (sim.layer.start_task(), sim.layer.start_task())
+  sim.layer.set_tracing(true)
+  tick = make(edit sim, clock, packets.create_event(:manual))
+  _ = sim.call(ann, packets.wait_any([tick]))
+  _ = sim.call(clock, packets.pulse_event(tick))
+  _ = replies(edit sim)
+  _ = sim.call(ann, packets.wait_any([tick], 50))
+  expect take_text(edit sim) == """
+    task 0: create_event(manual, unset) -> ok, #0
+    task 1: wait_any([#0], infinite) -> blocked
+        host sleep(task 1, until woken)
+    task 0: pulse_event(#0) -> ok, 0
+        host wake(task 1)
+    task 1: resumed after 0s -> ok, 0
+    task 1: wait_any([#0], 50ms) -> blocked
+        host sleep(task 1, for 50ms)
+    """
+}
