@@ -81,7 +81,7 @@ fn random_packet(edit rng: Rng, handles: [Handle], tasks: [TaskId]) -> List<u8> 
   first = handles[rng.below(handles.size)]
   second = handles[rng.below(handles.size)]
   number = u32(rng.below(10))
-  match rng.below(25) {
+  match rng.below(27) {
     0 => packets.create_event(if number < 3 { :manual } else { :automatic })
     1 => packets.create_lock(number < 5)
     2 => packets.open_stream(0, :read_write)
@@ -97,6 +97,7 @@ fn random_packet(edit rng: Rng, handles: [Handle], tasks: [TaskId]) -> List<u8> 
     19 | 20 => packets.post_semaphore(first, number / 2)
     21 | 22 => packets.open_task(tasks[rng.below(tasks.size)])
     23 => packets.exit_code(first)
+    24 | 25 => packets.pulse_event(first)
     else => packets.exit_with(number)
   }
 }

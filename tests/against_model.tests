@@ -15,6 +15,7 @@ data Scale {
   tick_ms: Int,                  // Timeouts and the clock's steps are multiples of this.
   has_only_locks: Bool = false,  // Then a task often ends with several that others want.
   has_pool_calls: Bool = false,  // Whether semaphores and handles to tasks are used too.
+  has_pulses: Bool = false,
 }
 
 // `tasks` and `handles` have the layer's name for each of the model's numbers.
@@ -64,6 +65,14 @@ test "it agrees with the model when semaphores and tasks are mixed with other ob
   }
 }
 
+test "it agrees with the model when events are pulsed" (seed: u64, is_tracing: Bool) {
+  for (task_count, handle_count, longest_list) in [(5, 5, 3), (30, 3, 2)] {
+    scale = Scale { task_count, handle_count, longest_list, tick_ms: 1, has_pulses: true }
+    compare(scale, seed, is_tracing)
+    compare(Scale { ..scale, has_pool_calls: true }, seed, is_tracing)
+  }
+}
+
 fn compare(scale: Scale, seed: u64, is_tracing: Bool = false) {
   var pair = Pair { scale, rng: random.new(seed) }
   pair.sim.layer.set_tracing(is_tracing)
@@ -105,6 +114,7 @@ fn Pair.step(edit self, task: Int) {
 }
 
 fn Pair.call(edit self, task: Int) {
+  if @scale.has_pulses and @rng.below(6) == 0 { return @pulse(task) }
   if @scale.has_pool_calls and @rng.below(2) == 0 { return @call_for_pool(task) }
   number = @pick_handle()
   handle = @handles[number]
@@ -134,6 +144,12 @@ fn Pair.call_for_pool(edit self, task: Int) {
   }
 
   expect @sim.call(@tasks[task], packet) == expected
+}
+
+fn Pair.pulse(edit self, task: Int) {
+  number = @pick_handle()
+  expect @sim.call(@tasks[task], packets.pulse_event(@handles[number]))
+    == caught(() => @model.pulse(number))
 }
 
 fn Pair.exit(edit self, task: Int, code: u32) {

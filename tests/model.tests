@@ -69,6 +69,13 @@ pub fn Model.change_event(edit self, handle: Int, is_set: Bool) -> Outcome fails
   :done(Reply { value: u64(Int(was_set)) })
 }
 
+// The event is set for an instant, in which each sleeper is looked at.
+pub fn Model.pulse(edit self, handle: Int) -> Outcome fails Status {
+  outcome = @change_event(handle, true)
+  @objects[@find(handle)].is_set = false
+  outcome
+}
+
 pub fn Model.release(edit self, task: Int, handle: Int) -> Outcome fails Status {
   id = @find(handle)
   if @objects[id].kind != :lock { fail :wrong_type }
