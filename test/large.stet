@@ -26,6 +26,9 @@ fn main() {
   measure("block on a new semaphore, and post the largest amount", post_largest)
   measure("queue on a task and its lock, and be released together", end_before_crowd)
   measure("end one task of a single wait for all", join_workers)
+  measure("block, pulse and resume", tick_one_worker)
+  measure("queue on one event, and be pulsed together", tick_crowd)
+  measure("queue on one event, and be pulsed in turn", tick_in_turn)
 }
 
 fn measure(title: Str, load: fn(edit Simulator, TaskId)) {
@@ -194,6 +197,40 @@ fn join_workers(edit sim: Simulator, task: TaskId) {
   finish(edit sim, task, Reply {})
   for code, handle in handles {
     run(edit sim, task, packets.exit_code(handle), :done(Reply { value: u64(code) }))
+  }
+}
+
+fn tick_one_worker(edit sim: Simulator, task: TaskId) {
+  event = create(edit sim, task, packets.create_event(:manual))
+  worker = sim.layer.start_task()
+  (wait, pulse) = (packets.wait_any([event]), packets.pulse_event(event))
+  for _ in 0..count {
+    run(edit sim, worker, wait, :blocked)
+    run(edit sim, task, pulse, ok)
+    finish(edit sim, worker, Reply {})
+  }
+}
+
+// Each worker waits again as soon as it's resumed, while the others still have the tick to see.
+fn tick_crowd(edit sim: Simulator, task: TaskId) {
+  event = create(edit sim, task, packets.create_event(:manual))
+  workers = List.filled_by(count, _ => sim.layer.start_task())
+  wait = packets.wait_any([event])
+  for worker in workers { run(edit sim, worker, wait, :blocked) }
+  run(edit sim, task, packets.pulse_event(event), ok)
+  for worker in workers {
+    finish(edit sim, worker, Reply {})
+    run(edit sim, worker, wait, :blocked)
+  }
+}
+
+fn tick_in_turn(edit sim: Simulator, task: TaskId) {
+  event = create(edit sim, task, packets.create_event(:automatic))
+  workers = List.filled_by(count, _ => sim.layer.start_task())
+  for worker in workers { run(edit sim, worker, packets.wait_any([event]), :blocked) }
+  for worker in workers {
+    run(edit sim, task, packets.pulse_event(event), ok)
+    finish(edit sim, worker, Reply {})
   }
 }
 
