@@ -122,9 +122,9 @@ internal fn Kernel.call(edit self, task: TaskSlot, packet: [u8], edit memory: [u
 
   claim if calls.decode(packet) fails _ { avoids_host() }
 
-  // Setting a self-resetting event wakes at most one task.
+  // Setting or pulsing a self-resetting event wakes at most one task.
   claim if calls.decode(packet) returns call
-      and call is :set_event(handle)
+      and call is :set_event(handle) | :pulse_event(handle)
       and (old self).object_named(handle) is some(id)
       and (old @states).get(id) is some(:event(:automatic, _)) {
     Host.wake.calls.size <= 1

@@ -31,13 +31,7 @@ pub spec fn Kernel.has_carried_out(
     } else {
       @has_refused(before, outcome)
     }
-    :pulse_event(handle) => if before.object_named(handle) is some(id) and before.is_event(id) {
-      outcome is :done(reply)
-        and reply.status is :ok
-        and @has_pulsed_event(before, id, Int(reply.value))
-    } else {
-      @has_refused(before, outcome)
-    }
+    :pulse_event(handle) => @has_answered_pulse(before, handle, outcome)
     :release_lock(handle) => if before.object_named(handle) is some(id) and before.owns(task, id) {
       outcome is :done(reply)
         and reply.status is :ok
@@ -225,10 +219,44 @@ spec fn Kernel.has_reset_event(self, before: Kernel, id: ObjectId, value: Int) -
     and @keeps_tasks(before)
 }
 
+spec fn Kernel.has_answered_pulse(self, before: Kernel, handle: Handle, outcome: Outcome) -> Bool {
+  :done(reply) = outcome else return false
+  id = before.object_named(handle)
+    else return reply == Reply { status: :bad_handle } and identical(self, before)
+  if before.is_event(id) {
+    reply.status is :ok
+      and @has_pulsed_event(before, id, Int(reply.value))
+      and @has_delivered_tick(before, id)
+  } else {
+    reply == Reply { status: :wrong_type } and identical(self, before)
+  }
+}
+
+// The event is unset. Just before that, it was as a setting leaves it, and no sleeper could go on.
 spec fn Kernel.has_pulsed_event(self, before: Kernel, id: ObjectId, value: Int) -> Bool {
-  before.states.get(id) is some(:event(reset, was_set))
-    and value == Int(was_set)
-    and @states.get(id) == State.event(reset, false)
+  some(:event(reset, _)) = before.states.get(id) else return false
+  was_left_set = reset is :manual or not @has_released_anyone(before)
+  instant = Kernel { ..self, states: @states.with_item_at(id, :event(reset, was_left_set)) }
+  @states.get(id) == State.event(reset, false)
+    and instant.has_set_event(before, id, value)
+    and instant.strands_nobody()
+}
+
+// A tick only reaches tasks that were waiting for it. A wait for any doesn't miss it, unless the
+// event resets itself and went to another task.
+spec fn Kernel.has_delivered_tick(self, before: Kernel, id: ObjectId) -> Bool {
+  @only_releases_waiters_for(before, id) and every task: TaskSlot {
+    if before.is_waiting(task) and before.wants(task, id) and before.mode_of(task) != :all {
+      @has_released(before, task)
+        or (before.states.get(id) is some(:event(:automatic, _)) and @has_released_anyone(before))
+    }
+  }
+}
+
+spec fn Kernel.only_releases_waiters_for(self, before: Kernel, id: ObjectId) -> Bool {
+  every task: TaskSlot {
+    if @has_released(before, task) { before.wants(task, id) }
+  }
 }
 
 // Only the last release frees a lock, and then it goes to at most one waiter.

@@ -51,6 +51,10 @@ spec fn Kernel.has_stored(self, call: WaitCall, task: TaskSlot) -> Bool {
     and every position, id in @wanted_by(task) { @object_named(call.handle(position)) == id }
 }
 
+spec fn Kernel.wants(self, task: TaskSlot, id: ObjectId) -> Bool {
+  any wanted in @wanted_by(task) { wanted == id }
+}
+
 // Whether a task could have what its stored wait asks for.
 spec fn Kernel.can_go_on(self, task: TaskSlot) -> Bool {
   if @mode_of(task) == :all {

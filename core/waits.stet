@@ -286,6 +286,7 @@ fn Kernel.set_event(edit self, id: ObjectId) -> Bool fails Status {
   claim states.leaves_tasks_alone(old @states, @states)
   claim succeeds == (old self).is_event(id)
   claim if succeeds { @has_set_event(old self, id, Int(result)) }
+  claim @only_releases_waiters_for(old self, id)
   claim if fails status { @has_refused(old self, :done(Reply { status })) }
 
   claim if (old @states).get(id) is some(:event(:automatic, _)) { Host.wake.calls.size <= 1 }
@@ -306,6 +307,17 @@ fn Kernel.set_event(edit self, id: ObjectId) -> Bool fails Status {
 // the time of the reset, so it can't undo them.
 fn Kernel.pulse_event(edit self, id: ObjectId) -> Bool fails Status {
   proved require @is_sound()
+  claim @is_sound() and @only_releases(old self)
+  claim @has_woken_the_released(old self)
+  claim @skips_nothing_ready(old self)
+  claim @has_released_anyone(old self) or avoids_host()
+  claim states.leaves_tasks_alone(old @states, @states)
+  claim succeeds == (old self).is_event(id)
+  claim if succeeds { @has_pulsed_event(old self, id, Int(result)) }
+  claim if succeeds { @has_delivered_tick(old self, id) }
+  claim if fails status { status is :wrong_type and identical(self, old self) }
+
+  claim if (old @states).get(id) is some(:event(:automatic, _)) { Host.wake.calls.size <= 1 }
 
   was_set = @set_event(id)
   _ = @states[id].change_event(false)
@@ -378,6 +390,7 @@ fn Kernel.release_every_waiter(edit self, id: ObjectId) {
   claim @has_released_anyone(old self) or avoids_host()
   claim if (old @objects).get(id) is some(object) and object.waiters.is_empty() { avoids_host() }
   claim @has_offered_to_all(old self, old @states, id)
+  claim @only_releases_waiters_for(old self, id)
   claim @keeps_units(old self)
   claim states.leaves_tasks_alone(old @states, @states)
 
@@ -387,6 +400,7 @@ fn Kernel.release_every_waiter(edit self, id: ObjectId) {
     invariant @only_releases(old self)
     invariant @strands_nobody_without(id)
     invariant @has_offered_to_all(old self, old @states, id)
+    invariant @only_releases_waiters_for(old self, id)
     invariant @keeps_units(old self)
     invariant states.leaves_tasks_alone(old @states, @states)
     invariant @has_served(id, cursor)
