@@ -145,6 +145,12 @@ core/promises.stet says what each call does, and core/invariants.stet what holds
   task's end releases sleepers only through that function is only tested.
 - **Setting a self-resetting event releases at most one waiter,** and wakes at most one task. If it
   releases nobody, the event stays set.
+- **When a pulse returns, its event is unset,** and the reply says whether it was set before. Until
+  that reset, what's said above of setting an event holds of a pulse too, so one of a self-resetting
+  event releases at most one waiter. It releases only tasks that were waiting for that event. A
+  manual event goes to every wait for any that lists it. With either kind, nobody is left asleep who
+  could have gone on at the instant before the reset. A pulse is refused just when its handle isn't
+  an open event's, with `bad_handle` or `wrong_type`, and then changes nothing.
 - **Host error numbers never reach the guest in a reply.** If the host fails, the reply's status is
   that error's translation, and its value is the count of bytes that the call has moved, which is 0
   unless it's a transfer. The exception is "would block" from a send or a receive, and a transfer's
@@ -171,8 +177,8 @@ core/promises.stet says what each call does, and core/invariants.stet what holds
   long as its id names no task. That ids are never issued again is only tested.
 - **The host isn't called** to create an event, a lock or a semaphore, reset an event, duplicate a
   handle, open a task or read its exit code. Nor is it for a bad packet, a wait that's invalid, can
-  be met at once or has a timeout of 0, or a set, a release or a post that frees no waiter. For
-  `close`, `exit` and `exit_with` this is only tested.
+  be met at once or has a timeout of 0, or a set, a pulse, a release or a post that frees no waiter.
+  For `close`, `exit` and `exit_with` this is only tested.
 - **The decoder** accepts just the packets in the table above, and reads each field as the table
   says. No packet can make it panic or allocate.
 
