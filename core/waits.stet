@@ -277,7 +277,8 @@ fn Kernel.leave_one_queue(edit self, task: TaskSlot) -> ObjectId? {
 }
 
 // Returns whether the event was set already. If it was, its waiters are held up by something else.
-fn Kernel.set_event(edit self, id: ObjectId) -> Bool fails Status {
+// With two callers it wouldn't be inlined unasked, and each set would take longer.
+inline fn Kernel.set_event(edit self, id: ObjectId) -> Bool fails Status {
   proved require @is_sound()
   claim @is_sound() and @only_releases(old self)
   claim @has_woken_the_released(old self)
