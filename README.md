@@ -128,40 +128,32 @@ They start from the bytes that are given to `Layer.call`, with tracing on or off
 core/promises.stet says what each call does, and core/invariants.stet what holds between calls.
 
 - **No task stays asleep in a wait when it could have what it waits for,** after any series of
-  calls. The host is told to wake each task that's released. That a task which ends gives up all of
-  its locks, and no others, is only tested.
-- **A valid wait is accepted.** It's refused only if its list is empty, has a bad handle or a
-  stream, or names an object twice in a wait for all, or if the host won't let it sleep. A wait with
-  such a list is always refused. Which error it gets for the list is only tested.
+  calls. The host is told to wake each task that's released.
+- **A valid wait is accepted,** unless the host won't let it sleep. A wait is always refused if its
+  list is empty, has a bad handle or a stream, or names an object twice in a wait for all.
 - **A wait for all** takes each of its objects once if all are ready, and otherwise takes nothing.
   **A wait for any** reports the first ready object in the caller's list, and takes only that one. A
-  wait that blocks, times out or is refused takes nothing. Whatever releases a sleeping wait for
-  any, a task's end included, leaves nothing ready that's ahead of the object that it reports.
-- **A sleeping task's list is kept intact** by every method of `Layer`, and no object on it is
-  reused. The function that releases a sleeper follows the two rules above, and `Layer.resume` gives
-  the task the reply that it was released with. This is followed all the way from a packet that sets
-  a self-resetting event or releases a lock. For a manual event or a post, so are the position that
-  a wait for any reports, and that those left asleep take nothing. That a manual event, a post or a
-  task's end releases sleepers only through that function is only tested.
-- **Setting a self-resetting event releases at most one waiter,** and wakes at most one task. If it
-  releases nobody, the event stays set.
-- **When a pulse returns, its event is unset,** and the reply says whether it was set before. Until
-  that reset, what's said above of setting an event holds of a pulse too, so one of a self-resetting
-  event releases at most one waiter. It releases only tasks that were waiting for that event. A
-  manual event goes to every wait for any that lists it. With either kind, nobody is left asleep who
-  could have gone on at the instant before the reset. A pulse is refused just when its handle isn't
-  an open event's, with `bad_handle` or `wrong_type`, and then changes nothing.
-- **Host error numbers never reach the guest in a reply.** If the host fails, the reply's status is
-  that error's translation, and its value is the count of bytes that the call has moved, which is 0
-  unless it's a transfer. The exception is "would block" from a send or a receive, and a transfer's
-  value is that count even then. Every number translates to an error status, and no status but `ok`,
-  which is 0, has a code that could be a host's number or its negation. Which status each number
-  gets is only tested.
-- **Timeouts** are read whole, and the host is asked to sleep for just the time that's left. A
-  sleeper times out just when it's resumed unreleased, and the sleeps that the scheduler has
-  reported add up to its timeout.
-- **Locks.** No wait takes a lock that another task holds. Only its owner can release one, and only
-  the last release frees it.
+  wait that blocks, times out or is refused takes nothing. For a wait that has slept, part of this
+  is only tested: see "What a sleeper takes" below.
+- **A sleeping task goes on waiting for the objects that it listed,** even if their handles are
+  closed. Once it's released, it gets that reply however late it's resumed.
+- **Setting or pulsing a self-resetting event releases at most one waiter,** and wakes at most one
+  task. If a set releases nobody, the event stays set.
+- **When a pulse returns, its event is unset,** and the reply says whether it was set before. A
+  pulse is refused just when its handle isn't an open event's, with `bad_handle` or `wrong_type`,
+  and then changes nothing.
+- **A pulse releases only tasks that were waiting for its event.** A manual event goes to every wait
+  for any that lists it, and a self-resetting one to one waiter, if any can go on. A wait for all
+  misses a pulse only if one of its objects isn't ready, or goes to another waiter.
+- **Host error numbers never reach the guest in a reply.** If the host fails, the reply has that
+  error's translation, which is always an error status. Its value is 0, or the bytes that a read or
+  a write has moved. "Would block" from a send or a receive doesn't count as a failure. No status
+  but `ok`, which is 0, has a code that could be a host's number or its negation.
+- **A wait times out only after its whole timeout.** It does so when it's resumed without having
+  been released, and the sleeps that the scheduler has reported add up to that time. The host is
+  asked to sleep for just the time that's left.
+- **No wait takes a lock that another task holds.** Only its owner can release one, and only the
+  last release frees it.
 - **No unit of a semaphore is lost or made up.** Its count stays between 0 and its limit. It rises
   only by the amount of a post that's accepted, and falls by just 1 for each wait that takes it,
   however many sleepers one call releases. A task's end gives no unit back. A post is refused just
@@ -169,22 +161,37 @@ core/promises.stet says what each call does, and core/invariants.stet what holds
 - **A task's handle is ready just when that task has ended,** and then its exit code never changes.
   `exit_code` gives the code that the task exited with, `stopped` or `still_running`, as above.
   `open_task` succeeds just when its id names a task, and all of a task's handles name one object.
-- **Handles.** Creating an event, a lock or a semaphore with a valid count and limit always gives a
-  handle that wasn't open, to a new object of the kind and in the state that was asked for. A
-  duplicate names the same object as its original. A handle names one object until it's closed. That
-  a closed one is never issued again is only tested.
-- **A task that's ended in its sleep** is woken on the host, and resuming it returns `:ended` as
-  long as its id names no task. That ids are never issued again is only tested.
+- **A handle names one object until it's closed,** and a duplicate names the same one. Creating an
+  event, a lock or a valid semaphore always gives a handle that wasn't open, to a new object of the
+  kind and in the state that was asked for.
+- **A task that's ended in its sleep is woken on the host.** Resuming an id that names no task
+  returns `:ended`.
 - **The host isn't called** to create an event, a lock or a semaphore, reset an event, duplicate a
   handle, open a task or read its exit code. Nor is it for a bad packet, a wait that's invalid, can
   be met at once or has a timeout of 0, or a set, a pulse, a release or a post that frees no waiter.
   For `close`, `exit` and `exit_with` this is only tested.
 - **The decoder** accepts just the packets in the table above, and reads each field as the table
-  says. No packet can make it panic or allocate.
+  says, except that the meaning of `open_stream`'s flags is only tested. No packet can make it panic
+  or allocate.
 
-What's said here of the host's calls is proved of `Kernel.call`, `resume` and `end_task`. `Layer` is
-proved to reach the host only through the kernel and to return its outcome, and the trace's recorder
-to pass on each call and its result. That the recorder leaves a read's bytes alone is only tested.
+### Where those proofs stop
+
+These parts of the rules above are only tested:
+
+- **What a sleeper takes** when it's released by a manual event, a post or a task's end. That
+  includes that a wait for all gets every object, and that no lock or self-resetting event goes to
+  two tasks. Even then, it's proved that a semaphore's units add up, and that a wait for any leaves
+  nothing ready earlier in its list. For a sleeper released by a self-resetting event or by
+  `release_lock`, all of it is proved.
+- **An ending task's locks:** that it gives up all of its own and no others, and that the next task
+  to take each one is told `abandoned`.
+- **Ids and handles:** that `start_task` returns the new task's id and leaves other tasks alone, and
+  that an ended task's id or a closed handle never names anything again.
+- **Which error a call gets,** unless a rule above says. That includes the table of host errors.
+
+The rules about calling the host are proved of the kernel inside `Layer`, which is proved to be its
+only way to the host. With tracing on, each call and its result are proved to be passed on. That
+tracing leaves a read's bytes alone is only tested.
 
 The proofs don't say that a call returns, apart from the decoder's not panicking. Indexes inside the
 kernel, the byte counts that a host returns, and that what an ending task gives up is a held lock,
@@ -196,9 +203,9 @@ and that the scheduler then resumes the task.
 ## What's only tested
 
 Besides what's named above: the order in which waiters are released, that unused objects are freed,
-how long a post takes, which channel a stream uses, the bytes that streams move and when they block,
-that a host's error leaves the guest's memory alone, the functions that build packets, the trace's
-text and the simulated host.
+how long a post takes, which channel a stream uses, that a stream can only be read or written if it
+was opened for that, the bytes that streams move and when they block, that a host's error leaves the
+guest's memory alone, the functions that build packets, the trace's text and the simulated host.
 
 - Each status's code is compared with a fixed list, since old programs rely on them.
 - Random calls on events, locks, semaphores and tasks are compared with a plain model, including how
