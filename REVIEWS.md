@@ -41,3 +41,47 @@ README.md or NOTES.md allows each of these, but each could hurt a user. A and B 
    each of 1,000 blocked readers took 0.09 s, and to each of 10,000 took 9 s.
 6. **Should a write's bytes stay together?** Two tasks wrote `AAAA` and `BBBB` to a channel that
    holds 2 bytes. Both got `ok`, 4, and the reader got `AABBAABB`.
+
+## 2027-01-08, at 3db823a (a second review, of what the first left out)
+
+**No bug was found.** Question 7 below comes closest.
+
+### What was tried
+- **A real host.** A provider that follows "With a host of your own" ran two layers on threads, a
+  real clock and an operating system's pipe, with short transfers and early wakes. One guest's pool
+  sent 400 known records to the other's, while five more tasks competed for locks and pulses, and
+  were stopped from outside. In 1,000 runs and 9.6 million calls, every record arrived once and in
+  order, the exit codes added up, and nothing hung, timed out early or left a channel open. Where
+  tracing was on, its host calls matched the host's own log. Sleeps weren't compared.
+- **The largest transfer.** 0xffffffff bytes at the address 0xffffffff went through that pipe intact.
+  With one byte less of memory, a read was `bad_address`. Three real errors were translated rightly.
+- **A long life.** One handle's slot, and one task's, were each used over 4 billion times, until
+  they were retired. No handle or id came twice. 20 million rounds of making every kind of object,
+  blocking on it, closing it and stopping its waiters stayed under 14 MB.
+- **Speed.** On test/large.stet, old calls are at most 10% slower than before either of the last two
+  tickets. A lock passed through a million waiters in under 2 s, traced or not.
+- The trace of odd timeouts and handles, a copy of a simulator made during a wait, and `stet release`
+  of the package and of a library that imports it.
+
+### For the owner to decide
+No document rules these out, but each was seen, and could hurt a user.
+
+7. **Should tasks that are blocked on one simulated channel take turns?** A channel of 8 bytes is
+   full. A and then B block writing 4 bytes, and M reads 4 bytes at a time. Each writer writes again
+   as soon as `next_reply` returns it, as in the demo's loop. After 100,000 reads, A had finished
+   100,000 writes, and B was still in its first. Two readers fare the same. If the caller collects
+   every reply before it makes another call, each gets 50,000. NOTES.md says that waiters are served
+   oldest first, but its rules about waits don't cover streams.
+8. **Should a task's id be refused as a handle, and a handle as an id?** The second task and the
+   second handle are both 0x100000001. A guest that waited on that id, having forgotten `open_task`,
+   got `ok` while the task still ran, and used up the setting of an unrelated event. `open_task` on
+   an event's handle is `ok` too.
+9. **Should a guest be able to learn of every abandoned lock?** W exits holding K and L. A wait for
+   all of [K, L] gets `abandoned`, 0, as README.md says, and L's next taker gets `ok`. So nobody is
+   told that what L guards may be half changed.
+10. **Should closing a simulated channel's last writer end the stream?** A blocks reading, and B
+    closes the only stream that's open for writing, and exits. A sleeps on, since only the host's
+    `hang_up` ends a stream. On the real pipe, the readers got `end_of_stream`.
+11. **Does passing over one long wait for all have to be fast?** M waits for all of two locks and
+    many workers that have ended. A always takes one lock before it releases the other. 200,000
+    releases took 0.01 s with 100 workers in M's list, 0.8 s with 10,000 and 7 s with 100,000.
