@@ -8,7 +8,7 @@ pub module
 import ./core/calls
 import ./kernel { Kernel }
 import ./core/recorder { Recorder }
-import ./guest { Outcome }
+import ./guest { Handle, Outcome }
 import ./host { Host, TaskId }
 import ./tracing { Cause, Translation }
 
@@ -21,6 +21,12 @@ pub type Layer { kernel: Kernel, is_tracing: Bool = false, translations: List<Tr
   claim every pub method { @kernel.skips_nothing_ready(old @kernel) }
   claim every pub method except [call] { @kernel.keeps_handles(old @kernel) }
   claim every pub method except [call, end_task] { @kernel.keeps_states(old @kernel) }
+
+// No number is ever both a task's id and a handle. These two may be one layer at different times.
+pub proof fn ids_are_never_handles(one: Layer, other: Layer, number: u64) {
+  claim one.kernel.find_task(TaskId(number)) is none
+    or other.kernel.object_named(Handle(number)) is none
+}
 
 // A mistake by the program that runs the tasks. The guest's own mistakes get a Status instead.
 pub type Misuse = no_such_task | task_is_blocked | task_is_running
@@ -37,7 +43,11 @@ pub Misuse is Shown {
 
 pub fn Layer.new() -> Layer { Layer { kernel: Kernel.new() } }
 
-pub fn Layer.start_task(edit self) -> TaskId { @kernel.start_task() }
+pub fn Layer.start_task(edit self) -> TaskId {
+  claim (old @kernel).find_task(result) is none and @kernel.find_task(result) is not none
+
+  @kernel.start_task()
+}
 
 // Ends a task, even one that's blocked, and abandons its locks. If it's asleep, the host is told to
 // wake it, and resuming it then returns `:ended`. Its handles report that it was `stopped`.

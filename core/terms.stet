@@ -27,7 +27,7 @@ spec fn Kernel.is_valid_wait(self, call: WaitCall) -> Bool {
   }
 }
 
-spec fn Kernel.object_named(self, handle: Handle) -> ObjectId? { @handles.get(u64(handle)) }
+pub spec fn Kernel.object_named(self, handle: Handle) -> ObjectId? { @handles.get(u64(handle)) }
 
 spec fn Kernel.is_event(self, id: ObjectId) -> Bool { @states.get(id) is some(:event(_, _)) }
 
