@@ -28,6 +28,7 @@ The rules about waits cover events, locks, semaphores and tasks, in any mix.
 12. A task's handle is ready just when that task has ended, and from then on its exit code never
     changes.
 13. When a pulse returns, its event is unset, so no wait that begins afterwards is met by it.
+14. Within a layer, no number is ever both a task's id and a handle.
 
 ## Other rules
 - Waiters are served oldest first. A wait for all that can't be met is passed over, and may starve.

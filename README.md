@@ -100,6 +100,10 @@ take the count above the limit is `limit_exceeded`, and changes nothing.
 takes nothing from it. `exit_code` replies `ok` with the task's code, which is 0 after `exit`. It
 replies `still_running` if the task hasn't ended, and `stopped` if `Layer.end_task` ended it.
 
+Within a layer, no number is ever both a task's id and a handle. An id that's given as a handle is
+`bad_handle`, and a handle that's given as an id is treated as an id that was never issued. The
+trace writes such a number in hex, and not as a name like `#1` or `task 1`.
+
 | The host's error number | The guest's status |
 |-|-|
 | 1 | `access_denied` |
@@ -164,6 +168,8 @@ core/promises.stet says what each call does, and core/invariants.stet what holds
 - **A handle names one object until it's closed,** and a duplicate names the same one. Creating an
   event, a lock or a valid semaphore always gives a handle that wasn't open, to a new object of the
   kind and in the state that was asked for.
+- **A number that ever names a task never names an object,** before or after. `start_task` returns
+  an id that names a task, and didn't just before.
 - **A task that's ended in its sleep is woken on the host.** Resuming an id that names no task
   returns `:ended`.
 - **The host isn't called** to create an event, a lock or a semaphore, reset an event, duplicate a
@@ -185,8 +191,8 @@ These parts of the rules above are only tested:
   `release_lock`, all of it is proved.
 - **An ending task's locks:** that it gives up all of its own and no others, and that the next task
   to take each one is told `abandoned`.
-- **Ids and handles:** that `start_task` returns the new task's id and leaves other tasks alone, and
-  that an ended task's id or a closed handle never names anything again.
+- **Ids and handles:** that `start_task` leaves other tasks alone, and that an ended task's id or a
+  closed handle is never issued again.
 - **Which error a call gets,** unless a rule above says. That includes the table of host errors.
 
 The rules about calling the host are proved of the kernel inside `Layer`, which is proved to be its

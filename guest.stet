@@ -2,8 +2,8 @@
 
 pub module
 
-// Names an event, a lock, a semaphore, a task or a stream. No handle is 0, and none is ever issued
-// twice.
+// Names an event, a lock, a semaphore, a task or a stream. No handle is 0 or a task's id, and none
+// is ever issued twice.
 pub type Handle = distinct u64
 
 // How a call ended. The top bit of `code` marks an error. Apart from `ok`, every code is far from

@@ -16,8 +16,8 @@ import ./core/slots { Slots }
 import ./core/states { Ending, ObjectId, State, TaskSlot }
 
 pub type Kernel {
-  tasks: Slots<Task> = Slots.new(),
-  handles: Slots<ObjectId> = Slots.new(),
+  tasks: Slots<Task> = Slots.new(:task),
+  handles: Slots<ObjectId> = Slots.new(:handle),
 
   // An ObjectId indexes both of these lists.
   states: List<State> = [],

@@ -17,6 +17,7 @@ import ./tracing { Cause, Translation }
 pub type Layer { kernel: Kernel, is_tracing: Bool = false, translations: List<Translation> = [] }
   // Whatever calls are made, no task is left asleep when it could go on.
   claim @kernel.is_sound()
+  claim @kernel.has_separate_keys()
   claim every pub method { @kernel.keeps_sleepers_lists(old @kernel) }
   claim every pub method { @kernel.skips_nothing_ready(old @kernel) }
   claim every pub method except [call] { @kernel.keeps_handles(old @kernel) }

@@ -84,4 +84,4 @@ fn describe_transfer(stream: Handle, buffer: Buffer) -> Text {
   "{handle_name(stream)}, {buffer.size} bytes at {buffer.address}"
 }
 
-fn handle_name(handle: Handle) -> Text { "#{slots.short_name(u64(handle))}" }
+fn handle_name(handle: Handle) -> Text { slots.Kind.handle.describe(u64(handle)) }

@@ -10,6 +10,11 @@ part of kernel
 // Layer claims this of its kernel, so every call has to keep it.
 pub spec fn Kernel.is_sound(self) -> Bool { @is_consistent() and @strands_nobody() }
 
+// Layer claims this too. It's why an id is never a handle.
+pub spec fn Kernel.has_separate_keys(self) -> Bool {
+  @tasks.kind is :task and @handles.kind is :handle
+}
+
 // No task is waiting for something that it could have.
 pub spec fn Kernel.strands_nobody(self) -> Bool {
   every task: TaskSlot {

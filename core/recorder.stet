@@ -72,7 +72,7 @@ fn Recorder.record_error(edit self, call: Str, errno: Errno) -> Errno {
   errno
 }
 
-pub fn task_name(task: TaskId) -> Text { "task {slots.short_name(u64(task))}" }
+pub fn task_name(task: TaskId) -> Text { slots.Kind.task.describe(u64(task)) }
 
 fn describe(until: Until) -> Text {
   match until {

@@ -1,25 +1,34 @@
 // A table of values that come and go. A removed value's key never finds anything again.
 
-// A slot that reaches this generation is retired, since starting over would revive its old keys.
-const last_generation: u32 = 0xffff_ffff
+// What a table's keys stand for. A guest can pass any number as either, so each kind has
+// generations of its own. A slot that reaches the last is retired, since starting over would revive
+// its old keys.
+pub table Kind | first_generation: u32 | last_generation: u32 | prefix: Str {
+  handle       | 0x0000_0001           | 0x3fff_ffff          | "#"
+  task         | 0x4000_0001           | 0x7fff_ffff          | "task "
+}
 
-type Slot<T: Owned> { generation: u32 = 1, value: T? = none }
+type Slot<T: Owned> { generation: u32, value: T? = none }
 
 // A key has its slot's generation in the high half, and the slot's index in the low half.
-// Generations start at 1, so no key is a small number.
-pub type Slots<T: Owned> { slots: List<Slot<T>>, vacant: List<u32> }
+// No generation is 0, so no key is a small number.
+pub type Slots<T: Owned> { pub readonly kind: Kind, slots: List<Slot<T>>, vacant: List<u32> }
 
-pub fn Slots.new() -> Slots<T> {
+pub fn Slots.new(kind: Kind) -> Slots<T> {
   claim result.is_valid()
 
-  Slots { slots: [], vacant: [] }
+  Slots { kind, slots: [], vacant: [] }
 }
 
 pub fn index_of(key: u64) -> u32 { u32.wrap(key) }
 
-// Writes a key for people to read: "3" for the first use of slot 3, and "3.2" for the second.
-pub fn short_name(key: u64) -> Text {
-  if key >> 32 == 1 { "{index_of(key)}" } else { "{index_of(key)}.{key >> 32}" }
+// Writes a key for people to read: "#3" for the first handle in slot 3, and "#3.2" for the second.
+// A number that can't be a key of this kind is written in hex, so that it isn't taken for one.
+pub fn Kind.describe(self, key: u64) -> Text {
+  generation = key >> 32
+  if generation < @first_generation or generation > @last_generation { return "0x{key.hex(16)}" }
+  name = "{@prefix}{index_of(key)}"
+  if generation == @first_generation { name } else { "{name}.{generation - @first_generation + 1}" }
 }
 
 pub fn Slots.insert(edit self, take value: T) -> u64 {
@@ -37,7 +46,7 @@ pub fn Slots.insert(edit self, take value: T) -> u64 {
   }
 
   index = @vacant.pop() else {
-    @slots.push(Slot {})
+    @slots.push(Slot { generation: @kind.first_generation })
     u32(@slots.size - 1)
   }
 
@@ -63,7 +72,7 @@ pub fn Slots.remove(edit self, key: u64) -> T? {
   if slot.generation != key >> 32 { return none }
   value = try slot.value.take()
   slot.generation += 1
-  if slot.generation < last_generation { @vacant.push(index_of(key)) }
+  if slot.generation < @kind.last_generation { @vacant.push(index_of(key)) }
   value
 }
 
@@ -96,10 +105,18 @@ pub spec fn Slots.finds_the_same(self, before: Slots<T>, except_key: u64) -> Boo
   every key: u64 { key == except_key or identical(@get(key), before.get(key)) }
 }
 
-// The vacant list has only empty slots, and none of them twice.
+// Each key that's in use, or that a vacant slot will get, is of the table's own kind. The vacant
+// list has only empty slots, and none of them twice.
 pub spec fn Slots.is_valid(self) -> Bool {
-  (every index in @vacant { index < @slots.size and @slots[index].value is none })
+  (every slot in @slots { slot.value is none or @kind.issues(slot.generation) })
+    and (every index in @vacant {
+      index < @slots.size and @slots[index].value is none and @kind.issues(@slots[index].generation)
+    })
     and every later in 0..@vacant.size {
       every earlier in 0..later { @vacant[earlier] != @vacant[later] }
     }
+}
+
+spec fn Kind.issues(self, generation: u32) -> Bool {
+  @first_generation <= generation < @last_generation
 }
