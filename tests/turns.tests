@@ -1,0 +1,97 @@
+// Tasks that are blocked on one simulated channel take turns.
+
+import ../guest { Handle }
+import ../host { TaskId }
+import ../packets { open_stream, read_stream, write_stream }
+import ../simulator { Simulator }
+import ./helpers { make, ok, replies, reply }
+
+// Channel 7 holds eight bytes. Returns a task that stays running, and its stream.
+fn set_up(edit sim: Simulator) -> (TaskId, Handle) {
+  sim.memory = copy "...xyz..".bytes
+  sim.host.add_channel(7, capacity: 8)
+  boss = sim.layer.start_task()
+  (boss, make(edit sim, boss, open_stream(7, :read_write)))
+}
+
+fn block(edit sim: Simulator, packet: [u8]) -> TaskId {
+  task = sim.layer.start_task()
+  expect sim.call(task, packet) == :blocked
+  task
+}
+
+// Each reads one byte, in place of one of the first three dots.
+fn block_three_readers(edit sim: Simulator, stream: Handle) -> (TaskId, TaskId, TaskId) {
+  readers = List.filled_by(3, address => block(edit sim, read_stream(stream, u32(address), 1)))
+  (readers[0], readers[1], readers[2])
+}
+
+// Tries both an empty channel and a full one. Returns a call that blocks, and one that lets it go
+// on.
+fn each_direction(
+  edit sim: Simulator,
+  boss: TaskId,
+  stream: Handle,
+  size: u32,
+) -> (List<u8>, List<u8>) {
+  (reading, writing) = (read_stream(stream, 0, size), write_stream(stream, 0, size))
+  if each(true, false) { return (reading, writing) }
+  expect sim.call(boss, write_stream(stream, 0, 8)) == ok(8)
+  (writing, reading)
+}
+
+test "tasks take turns, whether each calls again at once or after all the replies" {
+  var sim = Simulator {}
+  (boss, stream) = set_up(edit sim)
+  (blocking, freeing) = each_direction(edit sim, boss, stream, size: 4)
+  workers = List.filled_by(3, _ => block(edit sim, blocking))
+  collects_first = each(true, false)
+  for round in 0..3000 {
+    expect sim.call(boss, freeing) == ok(4)
+    (task, answer) = sim.next_reply() else panic("nobody went on")
+    expect workers.find(task) == round % 3 and ok(4) == :done(answer)
+    if collects_first { expect sim.next_reply() is none }
+    expect sim.call(task, blocking) == :blocked
+    expect sim.next_reply() is none
+  }
+}
+
+test "one write serves as many readers as it can, oldest first" {
+  var sim = Simulator {}
+  (boss, stream) = set_up(edit sim)
+  (ann, bo, cy) = block_three_readers(edit sim, stream)
+  expect sim.call(boss, write_stream(stream, 3, 3)) == ok(3)
+  expect replies(edit sim) == [(ann, ok(1)), (bo, ok(1)), (cy, ok(1))]
+  expect sim.memory.starts_with("xyz")
+}
+
+test "a reader that's stopped before it's resumed leaves its byte to the next" {
+  var sim = Simulator {}
+  (boss, stream) = set_up(edit sim)
+  (ann, bo, cy) = block_three_readers(edit sim, stream)
+  expect sim.call(boss, write_stream(stream, 3, 1)) == ok(1)
+  sim.end_task(ann)
+  expect replies(edit sim) == [(bo, ok(1))] and sim.memory.starts_with(".x.")
+  sim.host.hang_up(7)
+  expect replies(edit sim) == [(cy, reply(:end_of_stream))]
+}
+
+test "a reader that the host fails leaves its byte to the next" {
+  var sim = Simulator {}
+  (boss, stream) = set_up(edit sim)
+  (ann, bo, _) = block_three_readers(edit sim, stream)
+  expect sim.call(boss, write_stream(stream, 3, 1)) == ok(1)
+  sim.host.fail_next(host.io_error)
+  expect replies(edit sim) == [(ann, reply(:device_error)), (bo, ok(1))]
+  expect sim.memory.starts_with(".x.")
+}
+
+test "a reader whose buffer is gone leaves its byte to the next" {
+  var sim = Simulator {}
+  (boss, stream) = set_up(edit sim)
+  readers = [u32(7), 1, 2].map(address => block(edit sim, read_stream(stream, address, 1)))
+  expect sim.call(boss, write_stream(stream, 3, 1)) == ok(1)
+  sim.memory.truncate(7)
+  expect replies(edit sim) == [(readers[0], reply(:bad_address)), (readers[1], ok(1))]
+  expect sim.memory.starts_with(".x.")
+}
