@@ -95,3 +95,15 @@ test "a reader whose buffer is gone leaves its byte to the next" {
   expect replies(edit sim) == [(readers[0], reply(:bad_address)), (readers[1], ok(1))]
   expect sim.memory.starts_with(".x.")
 }
+
+test "10,000 tasks are served a byte at a time, with a few host calls each" {
+  var sim = Simulator {}
+  (boss, stream) = set_up(edit sim)
+  (blocking, freeing) = each_direction(edit sim, boss, stream, size: 1)
+  workers = List.filled_by(10_000, _ => block(edit sim, blocking))
+  for worker in workers {
+    expect sim.call(boss, freeing) == ok(1)
+    expect replies(edit sim) == [(worker, ok(1))]
+    expect sim.host.call_count < 100_000
+  }
+}
