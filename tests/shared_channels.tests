@@ -29,10 +29,12 @@ type Crowd {
   pipes: List<Pipe> = [],
   blocked: List<Transfer> = [],  // The oldest is first.
   next_error: Errno? = none,
+  wasted_resumes: Int = 0,  // The task moved nothing, and blocked again.
+  upsets: Int = 0,  // Interrupts, a false "would block", and bytes that were moved out of turn.
 }
 
 test "blocked tasks take turns, and none is left asleep that could go on" (seed: u64) {
-  for task_count in [4, 20] { run(seed, task_count) }
+  for task_count in [4, 20, 60] { run(seed, task_count) }
 }
 
 fn run(seed: u64, task_count: Size) {
@@ -48,6 +50,9 @@ fn run(seed: u64, task_count: Size) {
 
   for _ in 0..300 { crowd.step() }
   crowd.collect_replies()
+
+  // Tasks that stay blocked cost nothing, however many there are.
+  expect crowd.wasted_resumes <= crowd.upsets
 }
 
 fn Crowd.step(edit self) {
@@ -62,7 +67,10 @@ fn Crowd.step(edit self) {
     1 => {
       @collect_replies()  // After this, every blocked task is asleep.
       @sim.host.interrupt(task)
-      if @position_of(task) is some(position) { @blocked[position].is_interrupted = true }
+      if @position_of(task) is some(position) {
+        @blocked[position].is_interrupted = true
+        @upsets += 1
+      }
     }
     2 => {
       errno = if @rng.below(2) == 0 { host.io_error } else { host.would_block }
@@ -95,6 +103,7 @@ fn Crowd.call(edit self, task: TaskId) {
   var transfer = Transfer { task, channel, is_write, address, size }
   outcome = @advance(edit transfer)
   expect @sim.call(task, packet) == outcome
+  if transfer.moved > 0 and @blocked.any(older => older.is_in_line_with(transfer)) { @upsets += 1 }
   if outcome is :blocked { @blocked.push(transfer) }
 }
 
@@ -135,6 +144,7 @@ fn Crowd.resume(edit self, task: TaskId, outcome: Outcome) {
     expect not @blocked[..position].any(older => older.is_in_line_with(transfer))
   }
 
+  if outcome is :blocked and not has_moved { @wasted_resumes += 1 }
   if outcome is :blocked and not has_moved and not before.is_interrupted { return }
   @blocked.remove(position)
   if outcome is :blocked { @blocked.push(transfer) }
@@ -145,7 +155,9 @@ fn Crowd.advance(edit self, edit transfer: Transfer) -> Outcome {
   earlier = u64(transfer.moved)
   if transfer.address + transfer.size > @sim.memory.size { return reply(:bad_address, earlier) }
   if @next_error.take() is some(errno) {
-    return if errno == host.would_block { :blocked } else { reply(:device_error, earlier) }
+    if errno != host.would_block { return reply(:device_error, earlier) }
+    @upsets += 1
+    return :blocked
   }
 
   if not @can_go_on(transfer) { return :blocked }
