@@ -40,6 +40,23 @@ task 1: resumed after 0s -> ok, 0
 demo/main.stet is a longer example, a print spooler with a pool of workers.
 `stet build demo/main.stet -o tmp/demo` builds it.
 
+## Sharing a simulated channel
+
+A channel's blocked readers take turns, oldest first, and so do its blocked writers, whichever
+streams they use. That holds whether you answer each reply at once or collect them all first. A task
+that moves bytes and then blocks, in that call or its next, goes behind those that are already
+blocked. Once every reply has been collected, none is left asleep that could go on. There are two
+limits:
+
+- A blocked task that has moved nothing keeps its place, unless its sleep is interrupted from
+  outside. It then tries again as a new call would.
+- A new call that can move bytes at once does so, even ahead of tasks that are blocked.
+
+If you call `host.next_wakeup` yourself, resume each task before you use the host again. Otherwise
+that task may lose its place, and those behind it may be woken for nothing.
+
+On another host, the order is that host's.
+
 ## With a host of your own
 
 `Simulator` is a `Layer` joined to a simulated host. To use another host, provide the `Host` port in
@@ -51,7 +68,8 @@ host.stet, and drive the `Layer` in personality.stet from your scheduler:
 4. On `:blocked`, the layer has called `Host.sleep`. When that sleep ends, for any reason, call
    `layer.resume` with how long it lasted, and treat the outcome in the same way.
 
-A sleep until a channel is readable or writable has to end at once if the channel is so already.
+A sleep until a channel is readable or writable has to end at once if the channel is so already. A
+host that serves sleepers in turn may first wake those ahead, if it then goes on to this one.
 
 Every layer issues the same task ids. So to run several guest programs on one host, give each layer
 a provider of its own, which tells the host whose task it is. A `SimulatedHost` serves one layer.
@@ -122,8 +140,8 @@ together on the simulated host. test/large.stet times these, and a million tasks
 
 A wait takes time in proportion to its list. A call that makes an object ready also has to pass
 over each wait for all that's ahead in the queue and still held up by something else. A post stops
-at the waiter that takes its last unit, and its time doesn't depend on its amount. Each transfer
-on the simulated host wakes every task that's blocked on its channel, so thousands of them are slow.
+at the waiter that takes its last unit, and its time doesn't depend on its amount. On the
+simulated host, the work for a transfer doesn't grow with the number of tasks that stay blocked.
 
 ## What's proved
 
@@ -219,6 +237,8 @@ guest's memory alone, the functions that build packets, the trace's text and the
   to 46 days. Others, with streams too, run on a host that fails at random.
 - Random reads and writes of up to 200 KB are compared with a model of a pipe, traced and untraced,
   along with all of the guest's memory. Each of those channels has one reader and one writer.
+- Random transfers by up to 60 tasks on shared channels are compared with a model of whose turn it
+  is, amid stops, interrupts, host errors and hang-ups. It also counts the tasks woken for nothing.
 - Queues, lists and recursive holds are tried at sizes up to 1,025, and test/large.stet tries queues
   and lists of a million.
 - The whole reply is checked for each small error number, from each of the host's operations that

@@ -13,7 +13,8 @@ pub type Channel = distinct u32
 //
 // A channel is readable or writable whenever a `receive` or a `send` wouldn't block, so also after
 // a hang-up. If it's so already, the sleep has to end at once. The other side may have acted since
-// the layer was told `would_block`, and the layer doesn't look again before it sleeps.
+// the layer was told `would_block`, and the layer doesn't look again before it sleeps. A host that
+// serves sleepers in turn may first wake those that are ahead, if it then goes on to this one.
 pub type Until = woken | elapsed(Duration) | readable(Channel) | writable(Channel)
 
 // No operation blocks its caller. `sleep` only tells the host's scheduler to stop running a task.

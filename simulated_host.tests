@@ -64,3 +64,30 @@ test "a timed sleep lasts just its time, whatever the clock says" (
   Host.advance(1us)
   expect Host.next_wakeup() == Wakeup { task: 1, slept: time }
 }
+
+test "a scheduler that takes every wakeup before it resumes any gets them all, oldest first"
+    with Host = SimulatedHost() {
+  Host.add_channel(7, capacity: 2)
+  channel = Host.open(7)
+  for task in [TaskId(3), 1] { Host.sleep(task, :readable(channel)) }
+  if each(true, false) { _ = Host.send(channel, "a") } else { Host.hang_up(7) }
+  Host.sleep(2, :readable(channel))
+  for task in [TaskId(3), 1, 2] { expect Host.next_wakeup()?.task == task }
+  expect Host.next_wakeup() is none
+}
+
+test "a resumed task keeps its place if it would block, but not if its call fails"
+    with Host = SimulatedHost() {
+  var buffer = [u8(0)]
+  Host.add_channel(7, capacity: 2)
+  channel = Host.open(7)
+  for task in [TaskId(1), 2] { Host.sleep(task, :readable(channel)) }
+  _ = Host.send(channel, "a")
+  expect Host.next_wakeup()?.task == TaskId(1)
+
+  (errno, next) = each((host.would_block, TaskId(1)), (host.io_error, TaskId(2)))
+  Host.fail_next(errno)
+  expect Host.receive(channel, edit buffer) fails Errno(_)
+  Host.sleep(1, :readable(channel))
+  expect Host.next_wakeup()?.task == next
+}

@@ -7,6 +7,7 @@ import ../simulator { Simulator }
 
 const count = 1_000_000
 const ok = Outcome.done(Reply {})
+const one_byte = Reply { value: 1 }
 
 fn main() {
   measure("set an event and take it", set_and_take)
@@ -29,6 +30,10 @@ fn main() {
   measure("block, pulse and resume", tick_one_worker)
   measure("queue on one event, and be pulsed together", tick_crowd)
   measure("queue on one event, and be pulsed in turn", tick_in_turn)
+  measure("write a byte and read it", write_and_read)
+  measure("block on a channel, get a byte and resume", pass_byte)
+  measure("queue on an empty channel, and read in turn", read_in_turn)
+  measure("queue on a full channel, and write in turn", write_in_turn)
 }
 
 fn measure(title: Str, load: fn(edit Simulator, TaskId)) {
@@ -232,6 +237,54 @@ fn tick_in_turn(edit sim: Simulator, task: TaskId) {
     run(edit sim, task, packets.pulse_event(event), ok)
     finish(edit sim, worker, Reply {})
   }
+}
+
+fn write_and_read(edit sim: Simulator, task: TaskId) {
+  (reading, writing) = open_channel(edit sim, task)
+  for _ in 0..count {
+    run(edit sim, task, writing, :done(one_byte))
+    run(edit sim, task, reading, :done(one_byte))
+  }
+}
+
+fn pass_byte(edit sim: Simulator, task: TaskId) {
+  (reading, writing) = open_channel(edit sim, task)
+  reader = sim.layer.start_task()
+  for _ in 0..count {
+    run(edit sim, reader, reading, :blocked)
+    run(edit sim, task, writing, :done(one_byte))
+    finish(edit sim, reader, one_byte)
+  }
+}
+
+fn read_in_turn(edit sim: Simulator, task: TaskId) {
+  (reading, writing) = open_channel(edit sim, task)
+  take_turns(edit sim, task, blocking: reading, freeing: writing)
+}
+
+fn write_in_turn(edit sim: Simulator, task: TaskId) {
+  (reading, writing) = open_channel(edit sim, task)
+  run(edit sim, task, writing, :done(one_byte))
+  take_turns(edit sim, task, blocking: writing, freeing: reading)
+}
+
+// This would take hours if a transfer looked at the tasks that stay blocked.
+fn take_turns(edit sim: Simulator, task: TaskId, blocking: [u8], freeing: [u8]) {
+  workers = List.filled_by(count, _ => sim.layer.start_task())
+  for worker in workers { run(edit sim, worker, blocking, :blocked) }
+  for worker in workers {
+    run(edit sim, task, freeing, :done(one_byte))
+    finish(edit sim, worker, one_byte)
+    run(edit sim, worker, blocking, :blocked)
+  }
+}
+
+// Opens a channel that holds one byte, and returns the packets that read it and write it.
+fn open_channel(edit sim: Simulator, task: TaskId) -> (List<u8>, List<u8>) {
+  sim.memory = [0]
+  sim.host.add_channel(7, capacity: 1)
+  stream = create(edit sim, task, packets.open_stream(7, :read_write))
+  (packets.read_stream(stream, 0, 1), packets.write_stream(stream, 0, 1))
 }
 
 fn call(edit sim: Simulator, task: TaskId, packet: [u8]) -> Outcome {
