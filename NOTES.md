@@ -1,15 +1,5 @@
 # Notes
 
-## Open questions
-The ticket for `pulse_event` says that every task that's waiting on the event goes on. In two cases
-that would break a rule below, which SPEC.md gives and the ticket doesn't name, so the rule is kept.
-
-- **Should a pulse of a self-resetting event release all of its waiters?** A pulse sets the event,
-  so by rule 3 it releases only the oldest waiter who can go on. A clock that drives several workers
-  needs a manual event, or an event for each.
-- **Should a pulse release a wait for all whose other objects aren't ready?** By rule 1 that wait
-  can't take the event alone. So it stays asleep, takes nothing, and misses the pulse.
-
 ## Rules that always hold
 The rules about waits cover events, locks, semaphores and tasks, in any mix.
 

@@ -105,11 +105,15 @@ each of them.
 A task takes a lock by waiting for it. A timeout is in milliseconds: 0 never blocks, and 0xffffffff
 never gives up. A wait for any replies with the position of the object that it took, and a wait for
 all with 0. A wait that takes a lock whose owner has ended has the status `abandoned`, and the
-position of the first such lock. guest.stet lists the statuses and their codes.
+position of the first such lock. A wait for all reports only that one, so the guest should distrust
+the later locks in its list too. A wait whose time has run out can still be released until it's
+resumed. guest.stet lists the statuses and their codes.
 
 A pulse sets an event for just an instant, and always leaves it unset. On a manual event it releases
 every waiter who can go on, oldest first, and on a self-resetting one only the oldest of those. A
-wait for all whose other objects aren't ready stays asleep, and misses the pulse.
+wait for all misses the pulse, and stays asleep, if another of its objects isn't ready or goes to an
+older waiter. A worker who isn't waiting at that instant misses it too, so one that needs every tick
+should have its own semaphore.
 
 A semaphore is ready while its count is above 0, and a wait takes one unit of it. A post that would
 take the count above the limit is `limit_exceeded`, and changes nothing.
@@ -121,6 +125,9 @@ replies `still_running` if the task hasn't ended, and `stopped` if `Layer.end_ta
 Within a layer, no number is ever both a task's id and a handle. An id that's given as a handle is
 `bad_handle`, and a handle that's given as an id is treated as an id that was never issued. The
 trace writes such a number in hex, and not as a name like `#1` or `task 1`.
+
+Blocked writes may interleave: another task's bytes can come between a write's pieces. Only a
+hang-up ends a simulated channel. Closing its last writer doesn't.
 
 | The host's error number | The guest's status |
 |-|-|
@@ -139,9 +146,12 @@ of those takes about 13 ns with tracing off. Blocking, waking and resuming a tas
 together on the simulated host. test/large.stet times these, and a million tasks or objects.
 
 A wait takes time in proportion to its list. A call that makes an object ready also has to pass
-over each wait for all that's ahead in the queue and still held up by something else. A post stops
-at the waiter that takes its last unit, and its time doesn't depend on its amount. On the
-simulated host, the work for a transfer doesn't grow with the number of tasks that stay blocked.
+over each wait for all that's ahead in the queue and still held up by something else. That may take
+time in proportion to their number and length, so a pool of thousands should wait for the job, and
+then for the lock.
+
+A post stops at the waiter that takes its last unit, and its time doesn't depend on its amount. On
+the simulated host, the work for a transfer doesn't grow with the number of tasks that stay blocked.
 
 ## What's proved
 
