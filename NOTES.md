@@ -19,8 +19,8 @@ The rules about waits cover events, locks, semaphores and tasks, in any mix.
     changes.
 13. When a pulse returns, its event is unset, so no wait that begins afterwards is met by it.
 14. Within a layer, no number is ever both a task's id and a handle.
-15. Tasks that are blocked on a simulated channel take turns, as README.md says. Once every reply has
-    been collected, none is left asleep that could go on.
+15. Tasks that are blocked on a simulated channel take turns, as README.md says. Once every reply
+    has been collected, none is left asleep that could go on.
 
 ## Other rules
 - Waiters are served oldest first. A wait for all that can't be met is passed over, and may starve.
@@ -51,6 +51,6 @@ The rules about waits cover events, locks, semaphores and tasks, in any mix.
 - Closing a task's handle doesn't affect the task. What's kept of an ended task is freed once no
   handle or wait uses it.
 - A read or a write of 0 bytes succeeds at once, if its handle and its address are good. Neither has
-  a timeout. If a write blocks partway, another task's bytes may come between its pieces.
+  a timeout.
 - A blocked read or write that fails gives up its place on a simulated channel, even if it moved
   nothing. Interrupting a task that has already been woken does nothing, so it keeps its place.

@@ -196,8 +196,8 @@ core/promises.stet says what each call does, and core/invariants.stet what holds
 - **A handle names one object until it's closed,** and a duplicate names the same one. Creating an
   event, a lock or a valid semaphore always gives a handle that wasn't open, to a new object of the
   kind and in the state that was asked for.
-- **A number that ever names a task never names an object,** before or after. `start_task` returns
-  an id that names a task, and didn't just before.
+- **No number is both a task's id and a handle,** even at different times. `start_task` returns the
+  id of a task, and no task had that id just before.
 - **A task that's ended in its sleep is woken on the host.** Resuming an id that names no task
   returns `:ended`.
 - **The host isn't called** to create an event, a lock or a semaphore, reset an event, duplicate a
@@ -232,7 +232,7 @@ kernel, the byte counts that a host returns, and that what an ending task gives 
 are checked at run time. The proofs also take for granted that the host ends a sleep when it should,
 and that the scheduler then resumes the task.
 
-`stet prove` takes about five minutes on a new machine. Commit what it saves in proofs/found/.
+`stet prove` takes five to ten minutes on a new machine. Commit what it saves in proofs/found/.
 
 ## What's only tested
 
