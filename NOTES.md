@@ -53,4 +53,5 @@ The rules about waits cover events, locks, semaphores and tasks, in any mix.
 - A read or a write of 0 bytes succeeds at once, if its handle and its address are good. Neither has
   a timeout.
 - A blocked read or write that fails gives up its place on a simulated channel, even if it moved
-  nothing. Interrupting a task that has already been woken does nothing, so it keeps its place.
+  nothing. The one exception is in README.md, for a caller that uses `host.next_wakeup` itself.
+- Interrupting a task that has already been woken does nothing, so it keeps its place.

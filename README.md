@@ -53,7 +53,8 @@ limits:
 - A new call that can move bytes at once does so, even ahead of tasks that are blocked.
 
 If you call `host.next_wakeup` yourself, resume each task before you use the host again. Otherwise
-that task may lose its place, and those behind it may be woken for nothing.
+that task may lose its place, and those behind it may be woken for nothing. For such a caller, a
+task that gets `bad_address` and at once blocks again may keep its place.
 
 On another host, the order is that host's.
 
