@@ -21,6 +21,17 @@ test "only the next task to take an abandoned lock is told, and it holds the loc
   expect replies(edit sim) == [(cy, ok())]
 }
 
+test "a wait for all reports only its first abandoned lock, and nobody is told of the others" {
+  var sim = Simulator {}
+  (worker, ann, bo) = three_tasks(edit sim)
+  first = make(edit sim, worker, create_lock(is_held: true))
+  second = make(edit sim, worker, create_lock(is_held: true))
+  expect sim.call(worker, exit()) == :ended
+  expect sim.call(ann, wait_all([first, second])) == reply(:abandoned, 0)
+  expect sim.call(ann, release_lock(second)) == ok(0)
+  expect sim.call(bo, wait_any([second])) == ok(0)
+}
+
 test "a wait for any gets the first in its list of the locks that a task ends with" {
   var sim = Simulator {}
   (ann, bo, _) = three_tasks(edit sim)

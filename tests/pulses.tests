@@ -53,6 +53,17 @@ test "a task that a pulse released gets its reply, even after its timeout and a 
   expect replies(edit sim) == [(ann, ok())]
 }
 
+test "a wait whose time has run out still takes a pulse, until it's resumed" {
+  var sim = Simulator {}
+  (clock, ann, bo) = three_tasks(edit sim)
+  tick = make(edit sim, clock, create_event(:automatic))
+  expect sim.call(ann, wait_any([tick], 50)) == :blocked
+  expect sim.call(bo, wait_any([tick])) == :blocked
+  sim.host.advance(60ms)
+  expect sim.call(clock, pulse_event(tick)) == ok(0)
+  expect replies(edit sim) == [(ann, ok(0))]
+}
+
 test "a pulse of anything but an open event is refused" {
   var sim = Simulator {}
   clock = sim.layer.start_task()

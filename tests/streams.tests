@@ -1,7 +1,8 @@
 import ../guest { Handle, Status }
 import ../host { Errno, Host, TaskId, Until }
 import ../packets {
-  close, create_lock, open_stream, read_stream, release_lock, set_event, wait_any, write_stream,
+  close, create_lock, exit, open_stream, read_stream, release_lock, set_event, wait_any,
+  write_stream,
 }
 import ../simulator { Simulator }
 import ./helpers { make, ok, replies, reply, three_tasks }
@@ -38,6 +39,17 @@ test "after a hang-up, a writer learns how much it wrote, and a reader gets the 
   expect replies(edit sim) == [(ann, reply(:broken_stream, 4))]
   expect sim.call(bo, read_stream(stream, 10, 10)) == ok(4)
   expect sim.call(bo, read_stream(stream, 10, 10)) == reply(:end_of_stream)
+}
+
+test "only a hang-up ends a channel, and closing its last writer doesn't" {
+  var sim = Simulator {}
+  (ann, bo, stream) = set_up(edit sim)
+  input = make(edit sim, ann, open_stream(7, :read_only))
+  expect sim.call(ann, read_stream(input, 10, 1)) == :blocked
+  expect sim.call(bo, close(stream)) == ok() and sim.call(bo, exit()) == :ended
+  expect replies(edit sim).is_empty()
+  sim.host.hang_up(7)
+  expect replies(edit sim) == [(ann, reply(:end_of_stream))]
 }
 
 test "a transfer that's refused or empty doesn't reach the host" {

@@ -1,7 +1,7 @@
 // Tasks that are blocked on one simulated channel take turns.
 
-import ../guest { Handle }
-import ../host { TaskId }
+import ../guest { Handle, Reply }
+import ../host { Host, TaskId }
 import ../packets { open_stream, read_stream, write_stream }
 import ../simulator { Simulator }
 import ./helpers { make, ok, replies, reply }
@@ -65,6 +65,46 @@ test "one write serves as many readers as it can, oldest first" {
   expect sim.memory.starts_with("xyz")
 }
 
+test "a reader whose sleep is interrupted goes to the back" {
+  var sim = Simulator {}
+  (boss, stream) = set_up(edit sim)
+  (ann, bo) =
+    (block(edit sim, read_stream(stream, 0, 1)), block(edit sim, read_stream(stream, 1, 1)))
+  sim.host.interrupt(ann)
+  expect replies(edit sim).is_empty()
+  expect sim.call(boss, write_stream(stream, 3, 2)) == ok(2)
+  expect replies(edit sim) == [(bo, ok(1)), (ann, ok(1))] and sim.memory.starts_with("yx")
+}
+
+test "a reader that's woken for nothing keeps its place, even if it's then interrupted" {
+  var sim = Simulator {}
+  (boss, stream) = set_up(edit sim)
+  ann = block(edit sim, read_stream(stream, 0, 1))
+  _ = block(edit sim, read_stream(stream, 1, 1))
+  expect sim.call(boss, write_stream(stream, 3, 1)) == ok(1)
+  if each(false, true) { sim.host.interrupt(ann) }
+  expect sim.call(boss, read_stream(stream, 2, 1)) == ok(1)
+  expect replies(edit sim).is_empty()
+  expect sim.call(boss, write_stream(stream, 4, 1)) == ok(1)
+  expect replies(edit sim) == [(ann, ok(1))] and sim.memory.starts_with("y.x")
+}
+
+test "a writer goes to the back each time that it moves some bytes" {
+  var sim = Simulator { memory: copy "AAAABBBB........".bytes }
+  sim.host.add_channel(7, capacity: 2)
+  boss = sim.layer.start_task()
+  stream = make(edit sim, boss, open_stream(7, :read_write))
+  ann = block(edit sim, write_stream(stream, 0, 4))
+  bo = block(edit sim, write_stream(stream, 4, 4))
+  var finished = replies(edit sim)
+  for address in 8..16 {
+    expect sim.call(boss, read_stream(stream, u32(address), 1)) == ok(1)
+    finished.append(replies(edit sim))
+  }
+
+  expect sim.memory.ends_with("AAABABBB") and finished == [(ann, ok(4)), (bo, ok(4))]
+}
+
 test "a reader that's stopped before it's resumed leaves its byte to the next" {
   var sim = Simulator {}
   (boss, stream) = set_up(edit sim)
@@ -94,6 +134,31 @@ test "a reader whose buffer is gone leaves its byte to the next" {
   sim.memory.truncate(7)
   expect replies(edit sim) == [(readers[0], reply(:bad_address)), (readers[1], ok(1))]
   expect sim.memory.starts_with(".x.")
+}
+
+test "a reader whose buffer is gone only loses its place if the simulator resumed it" {
+  var sim = Simulator {}
+  (boss, stream) = set_up(edit sim)
+  ann = block(edit sim, read_stream(stream, 7, 1))
+  bo = block(edit sim, read_stream(stream, 1, 1))
+  expect sim.call(boss, write_stream(stream, 3, 1)) == ok(1)
+  expect sim.call(boss, read_stream(stream, 2, 1)) == ok(1)
+  sim.memory.truncate(7)
+
+  is_resumed_by_hand = each(false, true)
+  if is_resumed_by_hand {
+    expect sim.host.next_wakeup()?.task == ann
+    with Host = edit sim.host {
+      expect sim.layer.resume(ann, 0s, edit sim.memory) == reply(:bad_address)
+    }
+  } else {
+    expect sim.next_reply() == (ann, Reply { status: :bad_address })
+  }
+
+  expect sim.call(ann, read_stream(stream, 0, 1)) == :blocked
+  expect sim.call(boss, write_stream(stream, 3, 1)) == ok(1)
+  expect replies(edit sim) == [(if is_resumed_by_hand { ann } else { bo }, ok(1))]
+  expect sim.memory.starts_with(if is_resumed_by_hand { "x." } else { ".x" })
 }
 
 test "10,000 tasks are served a byte at a time, with a few host calls each" {
