@@ -4,14 +4,15 @@
 // The methods that have a `proved require` are `internal`, which is why this file isn't in core/.
 // If they were `pub`, each program that imports the package would have to prove them again.
 
-part core/abandoning, core/handles, core/invariants, core/locks, core/promises, core/streams
-part core/task_handles, core/terms, core/waits
+part core/events, core/handles, core/locks, core/semaphores, core/streams, core/task_handles
+part core/endings, core/releasing, core/waits
+part core/invariants, core/promises, core/terms
 
 import ./guest { Handle, Outcome, Reply, Status }
 import ./host { Channel, Host, TaskId, Until }
 import ./core/calls { Buffer, Call, Mode, WaitCall }
 import ./core/queues { Place, Pool, Queue }
-import ./core/semaphores { Semaphore }
+import ./core/semaphore_counts { Semaphore }
 import ./core/slots { Slots }
 import ./core/states { Ending, ObjectId, State, TaskSlot }
 

@@ -3,7 +3,7 @@
 // Why nobody is stranded: a sleeper stands in the queue of each object that it wants, and its
 // reference keeps that object from being reused. A call makes one object ready at a time, and then
 // walks that object's queue until it's used up or everyone has been tried. A task's end can make
-// several ready at once, and core/abandoning.stet has its own terms for that.
+// several ready at once, and core/endings.stet has its own terms for that.
 
 part of kernel
 

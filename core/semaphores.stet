@@ -1,19 +1,25 @@
-// A semaphore's count of units. They have no owner, so nothing here names a task.
+// Posting to semaphores. A task takes a unit by waiting, and core/semaphore_counts.stet has the
+// limits on a count.
 
-import ../guest { Status }
+part of kernel
 
-pub type Semaphore { pub readonly count: u32, pub readonly limit: u32 }
-  claim @count <= @limit
+// Returns the count before. If that wasn't 0, the waiters are held up by something else.
+fn Kernel.post_semaphore(edit self, id: ObjectId, amount: u32) -> u32 fails Status {
+  proved require @is_sound()
+  claim @is_sound() and @only_releases(old self)
+  claim @has_woken_the_released(old self)
+  claim @skips_nothing_ready(old self)
+  claim @has_released_anyone(old self) or avoids_host()
+  claim states.leaves_tasks_alone(old @states, @states)
+  claim if succeeds {
+    (old self).refusal_to_post(id, amount) is none and @has_posted(old self, id, amount, result)
+  }
 
-pub fn Semaphore.new(count: u32, limit: u32) -> Semaphore fails Status {
-  if limit == 0 or count > limit { fail :bad_argument }
-  Semaphore { count, limit }
+  claim if fails status {
+    (old self).refusal_to_post(id, amount) == status and identical(self, old self)
+  }
+
+  count = @states[id].post(amount)
+  if count == 0 { @release_waiters_while_ready(id) }
+  count
 }
-
-pub fn Semaphore.plus(self, amount: u32) -> Semaphore fails Status {
-  if amount == 0 { fail :bad_argument }
-  if Int(@count) + amount > @limit { fail :limit_exceeded }
-  Semaphore { ..self, count: @count + amount }
-}
-
-pub fn Semaphore.less_one(self) -> Semaphore { Semaphore { ..self, count: @count - 1 } }

@@ -3,7 +3,7 @@
 import ../guest { Reply, Status }
 import ../host { Channel }
 import ../packets { Access, Reset }
-import ./semaphores { Semaphore }
+import ./semaphore_counts { Semaphore }
 
 // An object's position in the list of states.
 pub type ObjectId = u32

@@ -1,7 +1,5 @@
-// Waits for any or all of several objects.
-//
-// The call that makes an object ready also takes it on behalf of the tasks that it releases. So a
-// woken task never has to compete for it, and nothing depends on when the host resumes that task.
+// Waits for any or all of several objects, from the side of the task that waits.
+// core/releasing.stet has the other side, where an object becomes ready.
 
 part of kernel
 
@@ -219,8 +217,8 @@ fn Kernel.join_queues(edit self, task: TaskSlot) {
 
     edit object = @objects[id]
 
-    // A wait for any may list an object twice, but `release_every_waiter` relies on each task
-    // having just one place in a queue.
+    // A wait for any may list an object twice, but `release_waiters_while_ready` relies on each
+    // task having just one place in a queue.
     if object.waiters.last is some(last) and @waiters.item(last) == task {
       prove wait.places.has((id, last))
       continue
@@ -274,183 +272,4 @@ fn Kernel.leave_one_queue(edit self, task: TaskSlot) -> ObjectId? {
   @waiters.remove(edit @objects[id].waiters, place, proof_only(id))
   proof still_linked(old self, self)
   id
-}
-
-// Returns whether the event was set already. If it was, its waiters are held up by something else.
-// With two callers it wouldn't be inlined unasked, and each set would take longer.
-inline fn Kernel.set_event(edit self, id: ObjectId) -> Bool fails Status {
-  proved require @is_sound()
-  claim @is_sound() and @only_releases(old self)
-  claim @has_woken_the_released(old self)
-  claim @skips_nothing_ready(old self)
-  claim @has_released_anyone(old self) or avoids_host()
-  claim states.leaves_tasks_alone(old @states, @states)
-  claim succeeds == (old self).is_event(id)
-  claim if succeeds { @has_set_event(old self, id, Int(result)) }
-  claim @only_releases_waiters_for(old self, id)
-  claim if fails status { @has_refused(old self, :done(Reply { status })) }
-
-  claim if (old @states).get(id) is some(:event(:automatic, _)) { Host.wake.calls.size <= 1 }
-  claim if (old @objects).get(id) is some(object) and object.waiters.is_empty() { avoids_host() }
-
-  if @states[id].change_event(true) { return true }
-  proof one_state_changed(old self, self, id)
-  if @states[id] is :event(:manual, _) {
-    @release_every_waiter(id)
-  } else {
-    @release_first_waiter(id)
-  }
-
-  false
-}
-
-// Returns whether the event was set before. Those whom the setting releases have their replies by
-// the time of the reset, so it can't undo them.
-fn Kernel.pulse_event(edit self, id: ObjectId) -> Bool fails Status {
-  proved require @is_sound()
-  claim @is_sound() and @only_releases(old self)
-  claim @has_woken_the_released(old self)
-  claim @skips_nothing_ready(old self)
-  claim @has_released_anyone(old self) or avoids_host()
-  claim states.leaves_tasks_alone(old @states, @states)
-  claim succeeds == (old self).is_event(id)
-  claim if succeeds { @has_pulsed_event(old self, id, Int(result)) }
-  claim if succeeds { @has_delivered_tick(old self, id) }
-  claim if fails status { status is :wrong_type and identical(self, old self) }
-
-  claim if (old @states).get(id) is some(:event(:automatic, _)) { Host.wake.calls.size <= 1 }
-
-  was_set = @set_event(id)
-  _ = @states[id].change_event(false)
-  was_set
-}
-
-// Returns the count before. If that wasn't 0, the waiters are held up by something else.
-fn Kernel.post_semaphore(edit self, id: ObjectId, amount: u32) -> u32 fails Status {
-  proved require @is_sound()
-  claim @is_sound() and @only_releases(old self)
-  claim @has_woken_the_released(old self)
-  claim @skips_nothing_ready(old self)
-  claim @has_released_anyone(old self) or avoids_host()
-  claim states.leaves_tasks_alone(old @states, @states)
-  claim if succeeds {
-    (old self).refusal_to_post(id, amount) is none and @has_posted(old self, id, amount, result)
-  }
-
-  claim if fails status {
-    (old self).refusal_to_post(id, amount) == status and identical(self, old self)
-  }
-
-  count = @states[id].post(amount)
-  if count == 0 { @release_every_waiter(id) }
-  count
-}
-
-// Releases the task that has waited longest, of those whose waits can now be met.
-fn Kernel.release_first_waiter(edit self, id: ObjectId) {
-  proved require @is_consistent() and @strands_nobody_without(id) and id < @states.size
-  proved require not @states[id].can_serve_many()
-  claim @is_sound() and @only_releases(old self)
-  claim @has_woken_the_released(old self)
-  claim @skips_nothing_ready(old self)
-  claim Host.wake.calls.size <= 1
-  claim @has_released_anyone(old self) or avoids_host()
-  claim if (old @objects).get(id) is some(object) and object.waiters.is_empty() { avoids_host() }
-  claim @has_offered_to_one(old self, old @states)
-  claim states.leaves_tasks_alone(old @states, @states)
-
-  var cursor = @objects[id].waiters.first
-  while cursor is some(place) {
-    invariant avoids_host()
-    invariant @is_consistent() and @only_releases(old self)
-    invariant @strands_nobody_without(id)
-    invariant @states == old @states and @keeps_tasks(old self)
-    invariant @has_served(id, cursor)
-    invariant if cursor is some(next) { @waiters.is_in(next, id) }
-
-    spec before = self
-    waiter = @waiters.item(place)
-    if @try_to_release(waiter) {
-      // It was held up by this object alone, so it has used it up, and nobody else can have it.
-      prove before.is_held_up_without(id, waiter) and @states[id].is_used_up_by(waiter)
-      proof one_task_took(before, self, waiter, id)
-      return
-    }
-
-    cursor = @waiters.next(place)
-  }
-}
-
-// Releases each task whose wait can now be met, oldest first, until a semaphore's units run out.
-fn Kernel.release_every_waiter(edit self, id: ObjectId) {
-  proved require @is_consistent() and @strands_nobody_without(id) and id < @states.size
-  proved require @states[id] is :event(:manual, true) | :semaphore(_)
-  claim @is_sound() and @only_releases(old self)
-  claim @has_woken_the_released(old self)
-  claim @skips_nothing_ready(old self)
-  claim @has_released_anyone(old self) or avoids_host()
-  claim if (old @objects).get(id) is some(object) and object.waiters.is_empty() { avoids_host() }
-  claim @has_offered_to_all(old self, old @states, id)
-  claim @only_releases_waiters_for(old self, id)
-  claim @keeps_units(old self)
-  claim states.leaves_tasks_alone(old @states, @states)
-
-  var cursor = @objects[id].waiters.first
-  while cursor is some(place) and not @states[id].is_out_of_units() {
-    invariant @is_consistent()
-    invariant @only_releases(old self)
-    invariant @strands_nobody_without(id)
-    invariant @has_offered_to_all(old self, old @states, id)
-    invariant @only_releases_waiters_for(old self, id)
-    invariant @keeps_units(old self)
-    invariant states.leaves_tasks_alone(old @states, @states)
-    invariant @has_served(id, cursor)
-    invariant if cursor is some(next) { @waiters.is_in(next, id) }
-    invariant @has_released_anyone(old self) or avoids_host()
-    invariant @has_woken_the_released(old self)
-    invariant @skips_nothing_ready(old self)
-
-    cursor = @waiters.next(place)  // A task that's released gives up its place.
-    prove if cursor is some(next) { @waiters.item(next) != @waiters.item(place) }
-    spec before = self
-    _ = @try_to_release(@waiters.item(place))
-    proof still_offered_to_all(old self, before, self, before.waiters.item(place), id)
-    prove @readies_nothing(before)
-    proof still_skips_nothing(old self, before, self, before.waiters.item(place))
-  }
-}
-
-fn Kernel.try_to_release(edit self, task: TaskSlot) -> Bool {
-  proved require @is_consistent() and @is_waiting(task)
-  claim @is_consistent() and @only_releases(old self)
-  claim @has_woken_the_released(old self)
-  claim @skips_nothing_ready(old self)
-  claim if result { @keeps_other_tasks(old self, task) } else { @keeps_tasks(old self) }
-  claim @keeps_others_in_line(old self, task)
-  claim result == (old self).can_go_on(task) and result != @is_waiting(task)
-  claim states.only_uses_up(old @states, @states, task)
-  claim states.leaves_tasks_alone(old @states, @states) and @opens_no_task(old self)
-  claim @keeps_units(old self)
-  claim if result { @has_used_up_what_it_needed(old self, task) }
-
-  // A task that stays asleep consumes nothing, and one that's released is woken.
-  claim result or @states == old @states
-  claim Host.wake.calls.size == Int(result)
-  claim result or avoids_host()
-  claim every Host.wake(woken) returned _ { @find_task(woken) == task }
-  claim if result {
-    @activity_of(task) is some(:released(reply)) and @has_taken(old @states, task, reply)
-  }
-
-  reply = @try_to_take(task) else return false
-  @leave_queues(task)
-  spec before = self
-  @task(task).activity = :released(reply)
-  prove every id: ObjectId {
-    @handed_out(id) == before.handed_out(id) + Int(@was_handed(task, id))
-  }
-
-  proof took_what_it_was_handed(old self, self, task, reply)
-  Host.wake(@id_of(task))
-  true
 }

@@ -1,4 +1,4 @@
-// Serves those who wait for a task that has ended, or for its locks.
+// A task's end, which abandons its locks, makes its handles ready, and serves the waiters on both.
 //
 // These all become ready at once, since a waiter may want several of them. Their queues are then
 // walked together, so that the oldest waiter in any of them is always tried next.
