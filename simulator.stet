@@ -26,7 +26,7 @@ pub fn Simulator.end_task(edit self, task: TaskId) fails Misuse {
 pub fn Simulator.next_reply(edit self) -> (TaskId, Reply)? fails Misuse {
   while @host.next_wakeup() is some(wakeup) {
     outcome = with Host = edit @host { @layer.resume(wakeup.task, wakeup.slept, edit @memory) }
-    @host.end_turn()  // The host can't tell when a call ends without using it, as on a bad address.
+    @host.end_resume()
     if outcome is :done(reply) { return (wakeup.task, reply) }
   }
 

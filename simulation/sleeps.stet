@@ -17,7 +17,8 @@ pub type Sleeps {
 
 pub fn Sleeps.new() -> Sleeps { Sleeps {} }
 
-pub fn Sleeps.begin(edit self, task: TaskId, until: Until) {
+// Without `inline`, each wait that blocks would take longer.
+pub inline fn Sleeps.begin(edit self, task: TaskId, until: Until) {
   if @asleep.has(task) { panic("a task that's asleep can't go to sleep") }
   @asleep[task] = Sleep { until, since: @clock }
   if until is :elapsed(time) { _ = @deadlines.add((@clock + time.micros(), task)) }
