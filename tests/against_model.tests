@@ -8,14 +8,44 @@ import ../simulator { Simulator }
 import ./helpers { make, reply }
 import ./model { Model, Object }
 
+// Which calls a run makes. Each mix has a column in both of the tables below, in this order.
+type Mix =
+  | basic   // Events and locks.
+  | locks   // Only locks are created, so a task often ends with several that others want.
+  | pulses  // The basic calls, and pulses.
+  | varied  // The basic calls, semaphores and handles to tasks.
+  | full    // All of those.
+
+// The chance of each call is its share of the mix's column.
+table Call       | basic: Int | locks: Int | pulses: Int | varied: Int | full: Int {
+  create         | 1          | 1          | 1           | 3           | 3
+  duplicate      | 1          | 1          | 1           | 1           | 1
+  close          | 1          | 1          | 1           | 1           | 1
+  wait           | 10         | 10         | 10          | 28          | 28
+  set_event      | 10         | 10         | 10          | 10          | 10
+  reset_event    | 5          | 5          | 5           | 5           | 5
+  pulse_event    | 0          | 0          | 8           | 0           | 16
+  release_lock   | 12         | 12         | 12          | 12          | 12
+  post_semaphore | 0          | 0          | 0           | 12          | 12
+  exit           | 0          | 0          | 0           | 4           | 4
+  exit_code      | 0          | 0          | 0           | 4           | 4
+}
+
+// The same, for what `create` makes a handle to.
+table Creation    | basic: Int | locks: Int | pulses: Int | varied: Int | full: Int {
+  automatic_event | 1          | 0          | 1           | 4           | 4
+  manual_event    | 1          | 0          | 1           | 4           | 4
+  lock            | 1          | 1          | 1           | 4           | 4
+  semaphore       | 0          | 0          | 0           | 9           | 9
+  task            | 0          | 0          | 0           | 9           | 9
+}
+
 data Scale {
   task_count: Size,
   handle_count: Size,  // Calls only use this many of the latest handles, so tasks often compete.
   longest_list: Size,
-  tick_ms: Int,                  // Timeouts and the clock's steps are multiples of this.
-  has_only_locks: Bool = false,  // Then a task often ends with several that others want.
-  has_pool_calls: Bool = false,  // Whether semaphores and handles to tasks are used too.
-  has_pulses: Bool = false,
+  tick_ms: Int = 1,  // Timeouts and the clock's steps are multiples of this.
+  mix: Mix = :basic,
 }
 
 // `tasks` and `handles` have the layer's name for each of the model's numbers.
@@ -32,11 +62,11 @@ test "the layer gives the model's replies, and uses the host only to sleep and w
   seed: u64,
   is_tracing: Bool,
 ) {
-  compare(Scale { task_count: 5, handle_count: 5, longest_list: 3, tick_ms: 1 }, seed, is_tracing)
+  compare(Scale { task_count: 5, handle_count: 5, longest_list: 3 }, seed, is_tracing)
 }
 
 test "it agrees with the model when many tasks share a few objects" (seed: u64) {
-  compare(Scale { task_count: 60, handle_count: 3, longest_list: 2, tick_ms: 1 }, seed)
+  compare(Scale { task_count: 60, handle_count: 3, longest_list: 2 }, seed)
 }
 
 test "it agrees with the model on long lists, and timeouts of weeks" (seed: u64) {
@@ -44,15 +74,7 @@ test "it agrees with the model on long lists, and timeouts of weeks" (seed: u64)
 }
 
 test "it agrees with the model when tasks end with many locks" (seed: u64) {
-  scale = Scale {
-    task_count: 10,
-    handle_count: 6,
-    longest_list: 4,
-    tick_ms: 1,
-    has_only_locks: true,
-  }
-
-  compare(scale, seed)
+  compare(Scale { task_count: 10, handle_count: 6, longest_list: 4, mix: :locks }, seed)
 }
 
 test "it agrees with the model when semaphores and tasks are mixed with other objects" (
@@ -60,16 +82,15 @@ test "it agrees with the model when semaphores and tasks are mixed with other ob
   is_tracing: Bool,
 ) {
   for (task_count, handle_count, longest_list) in [(5, 5, 3), (30, 3, 2), (10, 12, 8)] {
-    scale = Scale { task_count, handle_count, longest_list, tick_ms: 1, has_pool_calls: true }
-    compare(scale, seed, is_tracing)
+    compare(Scale { task_count, handle_count, longest_list, mix: :varied }, seed, is_tracing)
   }
 }
 
 test "it agrees with the model when events are pulsed" (seed: u64, is_tracing: Bool) {
   for (task_count, handle_count, longest_list) in [(5, 5, 3), (30, 3, 2)] {
-    scale = Scale { task_count, handle_count, longest_list, tick_ms: 1, has_pulses: true }
-    compare(scale, seed, is_tracing)
-    compare(Scale { ..scale, has_pool_calls: true }, seed, is_tracing)
+    for mix in [Mix.pulses, :full] {
+      compare(Scale { task_count, handle_count, longest_list, mix }, seed, is_tracing)
+    }
   }
 }
 
@@ -114,42 +135,26 @@ fn Pair.step(edit self, task: Int) {
 }
 
 fn Pair.call(edit self, task: Int) {
-  if @scale.has_pulses and @rng.below(6) == 0 { return @pulse(task) }
-  if @scale.has_pool_calls and @rng.below(2) == 0 { return @call_for_pool(task) }
   number = @pick_handle()
   handle = @handles[number]
-  (packet, expected) = match @rng.below(40) {
-    0 => return @create(task)
-    1 => return @duplicate(task, number)
-    2 => (packets.close(handle), caught(() => @model.close(number)))
-    3..=12 => (packets.set_event(handle), caught(() => @model.change_event(number, true)))
-    13..=17 => (packets.reset_event(handle), caught(() => @model.change_event(number, false)))
-    18..=29 => (packets.release_lock(handle), caught(() => @model.release(task, number)))
-    else => return @wait(task)
+  (packet, expected) = match @pick_call() {
+    :create => return @create(task)
+    :duplicate => return @duplicate(task, number)
+    :close => (packets.close(handle), caught(() => @model.close(number)))
+    :wait => return @wait(task)
+    :set_event => (packets.set_event(handle), caught(() => @model.change_event(number, true)))
+    :reset_event => (packets.reset_event(handle), caught(() => @model.change_event(number, false)))
+    :pulse_event => (packets.pulse_event(handle), caught(() => @model.pulse(number)))
+    :release_lock => (packets.release_lock(handle), caught(() => @model.release(task, number)))
+    :post_semaphore => {
+      amount = u32(@rng.below(5))
+      (packets.post_semaphore(handle, amount), caught(() => @model.post(number, amount)))
+    }
+    :exit => return @exit(task, code: u32(@rng.below(3)))
+    :exit_code => (packets.exit_code(handle), caught(() => @model.exit_code(number)))
   }
 
   expect @sim.call(@tasks[task], packet) == expected
-}
-
-fn Pair.call_for_pool(edit self, task: Int) {
-  number = @pick_handle()
-  handle = @handles[number]
-  amount = u32(@rng.below(5))
-  (packet, expected) = match @rng.below(20) {
-    0 => return @create(task)
-    1 | 2 => return @exit(task, code: u32(@rng.below(3)))
-    3 | 4 => (packets.exit_code(handle), caught(() => @model.exit_code(number)))
-    5..=10 => (packets.post_semaphore(handle, amount), caught(() => @model.post(number, amount)))
-    else => return @wait(task)
-  }
-
-  expect @sim.call(@tasks[task], packet) == expected
-}
-
-fn Pair.pulse(edit self, task: Int) {
-  number = @pick_handle()
-  expect @sim.call(@tasks[task], packets.pulse_event(@handles[number]))
-    == caught(() => @model.pulse(number))
 }
 
 fn Pair.exit(edit self, task: Int, code: u32) {
@@ -165,25 +170,18 @@ fn Pair.open_task(edit self, task: Int) {
   @model.open_task(opened)
 }
 
-fn Pair.create_semaphore(edit self, task: Int) {
-  count = @rng.below(2)
-  limit = 1 + @rng.below(5)
-  @handles.push(make(edit @sim, @tasks[task], packets.create_semaphore(u32(count), u32(limit))))
-  @model.create(Object { kind: :semaphore, count, limit })
-}
-
 fn Pair.create(edit self, task: Int) {
-  if @scale.has_pool_calls and @rng.below(5) < 3 {
-    return if @rng.below(2) == 0 { @open_task(task) } else { @create_semaphore(task) }
-  }
-
   flag = @rng.below(2) == 0
-  kind = if @scale.has_only_locks { 2 } else { @rng.below(3) }
-  (packet, object) = match kind {
-    0 => (packets.create_event(:automatic, flag), Object { is_set: flag })
-    1 => (packets.create_event(:manual, flag), Object { is_manual: true, is_set: flag })
-    _ if flag => (packets.create_lock(true), Object { kind: :lock, owner: task, holds: 1 })
-    else => (packets.create_lock(false), Object { kind: :lock })
+  (packet, object) = match @pick_creation() {
+    :automatic_event => (packets.create_event(:automatic, flag), Object { is_set: flag })
+    :manual_event => (packets.create_event(:manual, flag), Object { is_manual: true, is_set: flag })
+    :lock if flag => (packets.create_lock(true), Object { kind: :lock, owner: task, holds: 1 })
+    :lock => (packets.create_lock(false), Object { kind: :lock })
+    :semaphore => {
+      (count, limit) = (@rng.below(2), 1 + @rng.below(5))
+      (packets.create_semaphore(u32(count), u32(limit)), Object { kind: :semaphore, count, limit })
+    }
+    :task => return @open_task(task)
   }
 
   @handles.push(make(edit @sim, @tasks[task], packet))
@@ -214,6 +212,20 @@ fn Pair.wait(edit self, task: Int) {
 
   expect @sim.call(@tasks[task], packet)
     == caught(() => @model.wait(task, wants_all, numbers, timeout))
+}
+
+fn Pair.pick_call(edit self) -> Call {
+  rows = Call.all.map(row => [row.basic, row.locks, row.pulses, row.varied, row.full])
+  Call.all[@pick_row(rows)]
+}
+
+fn Pair.pick_creation(edit self) -> Creation {
+  rows = Creation.all.map(row => [row.basic, row.locks, row.pulses, row.varied, row.full])
+  Creation.all[@pick_row(rows)]
+}
+
+fn Pair.pick_row(edit self, rows: [[Int; 5]]) -> Int {
+  @rng.weighted(rows.map(row => F64(row[Int(@scale.mix)]))) else panic("the column is empty")
 }
 
 fn Pair.pick_handle(edit self) -> Int { @handles.size - 1 - @rng.below(@scale.handle_count) }
