@@ -6,6 +6,10 @@ import ./simulated_host { SimulatedHost }
 // No count, position or handle in this test is ever this number.
 const strange_errno = 4242
 
+// A handle's high half is a generation, which is never 0 (see core/slots.stet). Every other value
+// in this test's replies is small, so a value's size says whether it's a new handle.
+const smallest_handle = 1 << 32
+
 test "whatever the host refuses, no task is stranded, and nothing leaks" (seed: u64)
     with Host = SimulatedHost() {
   var rng = random.new(seed), kernel = Kernel.new(), memory = [u8(0); 16]
@@ -28,7 +32,9 @@ test "whatever the host refuses, no task is stranded, and nothing leaks" (seed: 
       outcome = kernel.call(task, packet, edit memory)
       if outcome is :ended { tasks[which] = kernel.start_task() }
       expect_no_errno(outcome)
-      if outcome is :done(reply) and reply.value >= 1 << 32 { handles.push(Handle(reply.value)) }
+      if outcome is :done(reply) and reply.value >= smallest_handle {
+        handles.push(Handle(reply.value))
+      }
     }
 
     for id in tasks { expect not kernel.is_stranded(id) }

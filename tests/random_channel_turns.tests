@@ -22,7 +22,7 @@ data Transfer {
 
 data Pipe { capacity: Int, stream: Handle, held: Int = 0, is_hung_up: Bool = false }
 
-type Crowd {
+type TurnChecker {
   rng: Rng,
   sim: Simulator = Simulator { memory: List.filled(2 * largest_transfer, 0) },
   tasks: List<TaskId> = [],
@@ -38,24 +38,24 @@ test "blocked tasks take turns, and none is left asleep that could go on" (seed:
 }
 
 fn run(seed: u64, task_count: Size) {
-  var crowd = Crowd { rng: random.new(seed) }
-  crowd.sim.layer.set_tracing(true)
-  for _ in 0..task_count { crowd.tasks.push(crowd.sim.layer.start_task()) }
+  var checker = TurnChecker { rng: random.new(seed) }
+  checker.sim.layer.set_tracing(true)
+  for _ in 0..task_count { checker.tasks.push(checker.sim.layer.start_task()) }
   for channel in 0..2 {
-    capacity = 1 + crowd.rng.below(8)
-    crowd.sim.host.add_channel(u32(channel), capacity)
-    stream = make(edit crowd.sim, crowd.tasks[0], open_stream(u32(channel), :read_write))
-    crowd.pipes.push(Pipe { capacity, stream })
+    capacity = 1 + checker.rng.below(8)
+    checker.sim.host.add_channel(u32(channel), capacity)
+    stream = make(edit checker.sim, checker.tasks[0], open_stream(u32(channel), :read_write))
+    checker.pipes.push(Pipe { capacity, stream })
   }
 
-  for _ in 0..300 { crowd.step() }
-  crowd.collect_replies()
+  for _ in 0..300 { checker.step() }
+  checker.collect_replies()
 
   // Tasks that stay blocked cost nothing, however many there are.
-  expect crowd.wasted_resumes <= crowd.upsets
+  expect checker.wasted_resumes <= checker.upsets
 }
 
-fn Crowd.step(edit self) {
+fn TurnChecker.step(edit self) {
   which = @rng.below(@tasks.size)
   task = @tasks[which]
   match @rng.below(30) {
@@ -89,7 +89,7 @@ fn Crowd.step(edit self) {
 }
 
 // Readers tend to pile up on channel 0, and writers on channel 1.
-fn Crowd.call(edit self, task: TaskId) {
+fn TurnChecker.call(edit self, task: TaskId) {
   channel = @rng.below(2)
   is_write = @rng.below(3) <= channel
   (address, size) = (@rng.below(largest_transfer), 1 + @rng.below(largest_transfer))
@@ -108,7 +108,7 @@ fn Crowd.call(edit self, task: TaskId) {
 }
 
 // The channel's stream is often closed and replaced, even while tasks are blocked on it.
-fn Crowd.pick_stream(edit self, task: TaskId, channel: Int) -> Handle {
+fn TurnChecker.pick_stream(edit self, task: TaskId, channel: Int) -> Handle {
   if @next_error is none and @rng.below(3) == 0 {
     expect @sim.call(task, close(@pipes[channel].stream)) == ok()
     @pipes[channel].stream = make(edit @sim, task, open_stream(u32(channel), :read_write))
@@ -117,12 +117,12 @@ fn Crowd.pick_stream(edit self, task: TaskId, channel: Int) -> Handle {
   @pipes[channel].stream
 }
 
-fn Crowd.collect_replies(edit self) {
+fn TurnChecker.collect_replies(edit self) {
   while @take_reply() is not none {}
 }
 
 // Returns the task that got the reply.
-fn Crowd.take_reply(edit self) -> TaskId? {
+fn TurnChecker.take_reply(edit self) -> TaskId? {
   finished = @sim.next_reply()
   for step in @sim.layer.take_trace() {
     if step.cause is :resume(_) { @resume(step.task, step.outcome) }
@@ -133,7 +133,7 @@ fn Crowd.take_reply(edit self) -> TaskId? {
   none
 }
 
-fn Crowd.resume(edit self, task: TaskId, outcome: Outcome) {
+fn TurnChecker.resume(edit self, task: TaskId, outcome: Outcome) {
   position = @position_of(task) else panic("only a blocked task is resumed")
   before = @blocked[position]
   var transfer = Transfer { ..before, is_interrupted: false }
@@ -151,7 +151,7 @@ fn Crowd.resume(edit self, task: TaskId, outcome: Outcome) {
 }
 
 // Takes a transfer as far as it can go.
-fn Crowd.advance(edit self, edit transfer: Transfer) -> Outcome {
+fn TurnChecker.advance(edit self, edit transfer: Transfer) -> Outcome {
   earlier = u64(transfer.moved)
   if transfer.address + transfer.size > @sim.memory.size { return reply(:bad_address, earlier) }
   if @next_error.take() is some(errno) {
@@ -175,12 +175,12 @@ fn Crowd.advance(edit self, edit transfer: Transfer) -> Outcome {
   }
 }
 
-fn Crowd.can_go_on(self, transfer: Transfer) -> Bool {
+fn TurnChecker.can_go_on(self, transfer: Transfer) -> Bool {
   pipe = @pipes[transfer.channel]
   pipe.is_hung_up or if transfer.is_write { pipe.held < pipe.capacity } else { pipe.held > 0 }
 }
 
-fn Crowd.position_of(self, task: TaskId) -> Size? {
+fn TurnChecker.position_of(self, task: TaskId) -> Size? {
   @blocked.find_where(transfer => transfer.task == task)
 }
 

@@ -1,4 +1,5 @@
-// Tasks that are blocked on one simulated channel take turns.
+// Tasks that are blocked on one simulated channel take turns. These are worked cases, and
+// random_channel_turns.tests tries the same rules against a model.
 
 import ../guest { Handle, Reply }
 import ../host { Host, TaskId }

@@ -21,7 +21,7 @@ data Pipe {
 }
 
 // Writes come from the first half of the guest's memory, and reads go to the second.
-type Traffic { rng: Rng, sim: Simulator, half: Size, expected_memory: List<u8> }
+type ByteChecker { rng: Rng, sim: Simulator, half: Size, expected_memory: List<u8> }
 
 test "a stream carries its bytes in order, and only blocks while it's full or empty" (
   seed: u64,
@@ -35,17 +35,17 @@ test "it carries large transfers too" { run(1, each(false, true), half: 200_000,
 fn run(seed: u64, is_tracing: Bool, half: Size, steps: Size) {
   var rng = random.new(seed)
   memory = List.filled_by(2 * half, _ => u8(rng.below(256)))
-  var traffic = Traffic { rng, sim: Simulator { memory }, half, expected_memory: memory }
-  traffic.sim.layer.set_tracing(is_tracing)
-  var pipes = [traffic.open(7), traffic.open(0xffff_ff07)]
+  var checker = ByteChecker { rng, sim: Simulator { memory }, half, expected_memory: memory }
+  checker.sim.layer.set_tracing(is_tracing)
+  var pipes = [checker.open(7), checker.open(0xffff_ff07)]
   for _ in 0..steps {
-    edit pipe = pipes[traffic.rng.below(2)]
-    traffic.step(edit pipe)
-    expect traffic.sim.memory == traffic.expected_memory
+    edit pipe = pipes[checker.rng.below(2)]
+    checker.step(edit pipe)
+    expect checker.sim.memory == checker.expected_memory
   }
 }
 
-fn Traffic.open(edit self, number: u32) -> Pipe {
+fn ByteChecker.open(edit self, number: u32) -> Pipe {
   capacity = 1 + @rng.below(@half)
   @sim.host.add_channel(number, capacity)
   (writer, reader) = (@sim.layer.start_task(), @sim.layer.start_task())
@@ -54,7 +54,7 @@ fn Traffic.open(edit self, number: u32) -> Pipe {
   Pipe { capacity, writer, reader, input, output }
 }
 
-fn Traffic.step(edit self, edit pipe: Pipe) {
+fn ByteChecker.step(edit self, edit pipe: Pipe) {
   is_write = @rng.below(2) == 0
   task = if is_write { pipe.writer } else { pipe.reader }
   is_blocked = if is_write { pipe.write_size is not none } else { pipe.read_range is not none }
