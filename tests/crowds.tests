@@ -7,7 +7,7 @@ import ../packets {
   set_event, wait_all, wait_any,
 }
 import ../simulator { Simulator }
-import ./helpers { make, ok, replies, reply }
+import ./helpers { make, ok, replies, reply, start_tasks }
 
 const sizes = [5, 9, 65, 257, 1025]
 
@@ -57,7 +57,7 @@ test "an event or a lock goes to the first waiter who can use it, however many a
 
 test "each object in a long wait for any can release it" {
   var sim = Simulator {}
-  (ann, bo) = (sim.layer.start_task(), sim.layer.start_task())
+  [ann, bo] = start_tasks<2>(edit sim)
   events = make_many(edit sim, ann, each(sizes), create_event(:automatic))
   for position in [0, events.size / 2, events.size - 2, events.size - 1] {
     expect sim.call(bo, wait_any(events)) == :blocked
@@ -80,7 +80,7 @@ test "a long wait for any takes its ready objects one at a time, in the order of
 
 test "a long wait for all is released by whichever object comes last, and takes every one" {
   var sim = Simulator {}
-  (ann, bo) = (sim.layer.start_task(), sim.layer.start_task())
+  [ann, bo] = start_tasks<2>(edit sim)
   events = make_many(edit sim, ann, each(sizes), create_event(:automatic))
   last = events[each(0, events.size / 2, events.size - 1)]
   expect sim.call(bo, wait_all(events)) == :blocked

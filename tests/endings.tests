@@ -6,11 +6,11 @@ import ../packets {
   wait_all, wait_any, write_stream,
 }
 import ../simulator { Simulator }
-import ./helpers { make, ok, replies, reply, three_tasks }
+import ./helpers { make, ok, replies, reply, start_tasks }
 
 test "only the next task to take an abandoned lock is told, and it holds the lock once" {
   var sim = Simulator {}
-  (ann, bo, cy) = three_tasks(edit sim)
+  [ann, bo, cy] = start_tasks<3>(edit sim)
   lock = make(edit sim, ann, create_lock(is_held: true))
   expect sim.call(ann, wait_any([lock])) == ok()
   expect sim.call(bo, wait_any([lock])) == :blocked
@@ -23,7 +23,7 @@ test "only the next task to take an abandoned lock is told, and it holds the loc
 
 test "a wait for all reports only its first abandoned lock, and nobody is told of the others" {
   var sim = Simulator {}
-  (worker, ann, bo) = three_tasks(edit sim)
+  [worker, ann, bo] = start_tasks<3>(edit sim)
   first = make(edit sim, worker, create_lock(is_held: true))
   second = make(edit sim, worker, create_lock(is_held: true))
   expect sim.call(worker, exit()) == :ended
@@ -34,7 +34,7 @@ test "a wait for all reports only its first abandoned lock, and nobody is told o
 
 test "a wait for any gets the first in its list of the locks that a task ends with" {
   var sim = Simulator {}
-  (ann, bo, _) = three_tasks(edit sim)
+  [ann, bo] = start_tasks<2>(edit sim)
   older = make(edit sim, ann, create_lock(is_held: true))
   newer = make(edit sim, ann, create_lock(is_held: true))
   (first, second) = each((older, newer), (newer, older))
@@ -47,7 +47,7 @@ test "a wait for any gets the first in its list of the locks that a task ends wi
 
 test "a wait for all of the locks that a task ends with isn't overtaken by a later wait" {
   var sim = Simulator {}
-  (ann, bo, cy) = three_tasks(edit sim)
+  [ann, bo, cy] = start_tasks<3>(edit sim)
   older = make(edit sim, ann, create_lock(is_held: true))
   newer = make(edit sim, ann, create_lock(is_held: true))
   expect sim.call(bo, wait_all([older, newer])) == :blocked
@@ -58,7 +58,7 @@ test "a wait for all of the locks that a task ends with isn't overtaken by a lat
 
 test "a waiter who could use either of an ending task's locks doesn't take an older waiter's" {
   var sim = Simulator {}
-  (ann, bo, cy) = three_tasks(edit sim)
+  [ann, bo, cy] = start_tasks<3>(edit sim)
   older = make(edit sim, ann, create_lock(is_held: true))
   newer = make(edit sim, ann, create_lock(is_held: true))
   (first, second) = each((older, newer), (newer, older))
@@ -83,7 +83,7 @@ test "a new task inherits nothing from one that ended" {
 
 test "a task that's ended in its sleep takes nothing, and leaves no timer on the host" {
   var sim = Simulator {}
-  (ann, bo, cy) = three_tasks(edit sim)
+  [ann, bo, cy] = start_tasks<3>(edit sim)
   event = make(edit sim, ann, create_event(:automatic))
   expect sim.call(bo, wait_any([event], 50)) == :blocked
   expect sim.call(cy, wait_any([event])) == :blocked
@@ -109,7 +109,7 @@ test "a task that's ended in any kind of sleep is woken once, and resuming it sa
 
 test "a lock is passed on if its new owner is ended before it runs, even with no handle left" {
   var sim = Simulator {}
-  (ann, bo, cy) = three_tasks(edit sim)
+  [ann, bo, cy] = start_tasks<3>(edit sim)
   lock = make(edit sim, ann, create_lock(is_held: true))
   expect sim.call(bo, wait_any([lock])) == :blocked
   expect sim.call(cy, wait_any([lock])) == :blocked
@@ -122,7 +122,7 @@ test "a lock is passed on if its new owner is ended before it runs, even with no
 
 test "a lock that was closed while held isn't confused with the next object" {
   var sim = Simulator {}
-  (ann, bo, _) = three_tasks(edit sim)
+  [ann, bo] = start_tasks<2>(edit sim)
   lock = make(edit sim, ann, create_lock(is_held: true))
   expect sim.call(bo, close(lock)) == ok()
   event = make(edit sim, bo, create_event(:manual))

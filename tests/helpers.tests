@@ -6,8 +6,10 @@ pub fn ok(value: u64 = 0) -> Outcome { :done(Reply { value }) }
 
 pub fn reply(status: Status, value: u64 = 0) -> Outcome { :done(Reply { status, value }) }
 
-pub fn three_tasks(edit sim: Simulator) -> (TaskId, TaskId, TaskId) {
-  (sim.layer.start_task(), sim.layer.start_task(), sim.layer.start_task())
+pub fn start_tasks<count>(edit sim: Simulator) -> [TaskId; count] {
+  var tasks = [TaskId(0); count]
+  for edit task in tasks { task = sim.layer.start_task() }
+  tasks
 }
 
 // Makes a call that should reply with a handle.

@@ -6,11 +6,11 @@ import ../packets {
   close, create_event, duplicate, exit, exit_code, open_task, set_event, wait_all, wait_any,
 }
 import ../simulator { Simulator }
-import ./helpers { make, ok, reply }
+import ./helpers { make, ok, reply, start_tasks }
 
 // Returns two tasks and the second of two events, which resets itself and is set.
 fn set_up(edit sim: Simulator) -> (TaskId, TaskId, Handle) {
-  (boss, ann) = (sim.layer.start_task(), sim.layer.start_task())
+  [boss, ann] = start_tasks<2>(edit sim)
   _ = make(edit sim, boss, create_event(:manual))
   (boss, ann, make(edit sim, boss, create_event(:automatic, is_set: true)))
 }

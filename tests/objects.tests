@@ -5,7 +5,7 @@ import ../packets {
   wait_any,
 }
 import ../simulator { Simulator }
-import ./helpers { make, ok, reply, three_tasks }
+import ./helpers { make, ok, reply, start_tasks }
 
 test "a self-resetting event is taken once, however often it was set" {
   var sim = Simulator {}
@@ -31,7 +31,7 @@ test "a manual event stays set until it's reset" {
 
 test "a lock's owner can take it again, and nobody else can until it's fully released" {
   var sim = Simulator {}
-  (ann, bo, _) = three_tasks(edit sim)
+  [ann, bo] = start_tasks<2>(edit sim)
   lock = make(edit sim, ann, create_lock(is_held: true))
   expect sim.call(ann, wait_any([lock])) == ok()
   expect sim.call(bo, release_lock(lock)) == reply(:not_owner)

@@ -5,12 +5,11 @@ import ../packets {
   pulse_event, release_lock, reset_event, set_event, wait_all, wait_any,
 }
 import ../simulator { Simulator }
-import ./helpers { make, ok, replies, reply, three_tasks }
+import ./helpers { make, ok, replies, reply, start_tasks }
 
 test "a pulse of a manual event is seen once by each waiter, oldest first" {
   var sim = Simulator {}
-  clock = sim.layer.start_task()
-  (ann, bo, cy) = three_tasks(edit sim)
+  [clock, ann, bo, cy] = start_tasks<4>(edit sim)
   tick = make(edit sim, clock, create_event(:manual))
   for worker in [ann, bo, cy] { expect sim.call(worker, wait_any([tick])) == :blocked }
   expect sim.call(clock, pulse_event(tick)) == ok(0)
@@ -22,7 +21,7 @@ test "a pulse of a manual event is seen once by each waiter, oldest first" {
 
 test "a wait for any reports the position of the event that was pulsed" {
   var sim = Simulator {}
-  (clock, ann, _) = three_tasks(edit sim)
+  [clock, ann] = start_tasks<2>(edit sim)
   tick = make(edit sim, clock, create_event(:automatic))
   other = make(edit sim, clock, create_event(:manual))
   expect sim.call(ann, wait_any([other, tick])) == :blocked
@@ -43,7 +42,7 @@ test "a pulse that nobody waits for leaves the event unset, without the host" {
 
 test "a task that a pulse released gets its reply, even after its timeout and a close" {
   var sim = Simulator {}
-  (clock, ann, _) = three_tasks(edit sim)
+  [clock, ann] = start_tasks<2>(edit sim)
   tick = make(edit sim, clock, create_event(each(:manual, :automatic)))
   expect sim.call(ann, wait_any([tick], 50)) == :blocked
   sim.host.advance(10ms)
@@ -55,7 +54,7 @@ test "a task that a pulse released gets its reply, even after its timeout and a 
 
 test "a wait whose time has run out still takes a pulse, until it's resumed" {
   var sim = Simulator {}
-  (clock, ann, bo) = three_tasks(edit sim)
+  [clock, ann, bo] = start_tasks<3>(edit sim)
   tick = make(edit sim, clock, create_event(:automatic))
   expect sim.call(ann, wait_any([tick], 50)) == :blocked
   expect sim.call(bo, wait_any([tick])) == :blocked
@@ -96,8 +95,7 @@ test "a pulse with a flag or a spare byte leaves the event set" {
 
 test "a pulse of a self-resetting event releases only the oldest waiter who can go on" {
   var sim = Simulator {}
-  clock = sim.layer.start_task()
-  (ann, bo, cy) = three_tasks(edit sim)
+  [clock, ann, bo, cy] = start_tasks<4>(edit sim)
   tick = make(edit sim, clock, create_event(:automatic))
   unset = make(edit sim, clock, create_event(:manual))
   expect sim.call(ann, wait_all([tick, unset])) == :blocked
@@ -110,7 +108,7 @@ test "a pulse of a self-resetting event releases only the oldest waiter who can 
 
 test "a wait for all that's held up by something else takes nothing, and misses the pulse" {
   var sim = Simulator {}
-  (clock, ann, _) = three_tasks(edit sim)
+  [clock, ann] = start_tasks<2>(edit sim)
   is_set = each(false, true)
   tick = make(edit sim, clock, create_event(each(:automatic, :manual), is_set))
   jobs = make(edit sim, clock, create_semaphore(1, limit: 2))
@@ -130,8 +128,7 @@ test "a wait for all that's held up by something else takes nothing, and misses 
 
 test "a pulse passes over a wait for all whose other object went to an older waiter" {
   var sim = Simulator {}
-  clock = sim.layer.start_task()
-  (ann, bo, cy) = three_tasks(edit sim)
+  [clock, ann, bo, cy] = start_tasks<4>(edit sim)
   tick = make(edit sim, clock, create_event(:manual))
   job = make(edit sim, clock, create_event(:automatic, is_set: true))
   for worker in [ann, bo] { expect sim.call(worker, wait_all([tick, job])) == :blocked }

@@ -6,7 +6,7 @@ import ../packets {
   release_lock, reset_event, set_event, wait_all, wait_any,
 }
 import ../simulator { Simulator }
-import ./helpers { make, ok, replies, reply, three_tasks }
+import ./helpers { make, ok, replies, reply, start_tasks }
 
 test "each unit that's posted is taken once, without the host" {
   var sim = Simulator {}
@@ -50,8 +50,7 @@ test "a post's handle is checked before its amount, and other objects' calls ref
 
 test "a post serves the oldest waiters who can go on, and its limit ignores them" {
   var sim = Simulator {}
-  (ann, bo, cy) = three_tasks(edit sim)
-  (di, clerk, _) = three_tasks(edit sim)
+  [ann, bo, cy, di, clerk] = start_tasks<5>(edit sim)
   jobs = make(edit sim, clerk, create_semaphore(0, limit: 3))
   lock = make(edit sim, clerk, create_lock(is_held: true))
   expect sim.call(ann, wait_all([jobs, lock])) == :blocked
@@ -72,8 +71,7 @@ test "a post serves the oldest waiters who can go on, and its limit ignores them
 
 test "a post passes over a wait for all whose event went to an older waiter" {
   var sim = Simulator {}
-  (ann, bo, cy) = three_tasks(edit sim)
-  clerk = sim.layer.start_task()
+  [ann, bo, cy, clerk] = start_tasks<4>(edit sim)
   jobs = make(edit sim, clerk, create_semaphore(0, limit: 5))
   event = make(edit sim, clerk, create_event(:automatic, is_set: true))
   expect sim.call(ann, wait_all([jobs, event])) == :blocked
@@ -89,7 +87,7 @@ test "a post passes over a wait for all whose event went to an older waiter" {
 
 test "a unit isn't given back when its taker ends, whether or not it was resumed" {
   var sim = Simulator {}
-  (ann, bo, cy) = three_tasks(edit sim)
+  [ann, bo, cy] = start_tasks<3>(edit sim)
   jobs = make(edit sim, ann, create_semaphore(0, limit: 1))
   expect sim.call(bo, wait_any([jobs])) == :blocked
   expect sim.call(cy, wait_any([jobs])) == :blocked

@@ -5,13 +5,13 @@ import ../packets {
   write_stream,
 }
 import ../simulator { Simulator }
-import ./helpers { make, ok, replies, reply, three_tasks }
+import ./helpers { make, ok, replies, reply, start_tasks }
 
 // The guest's memory has ten letters and then ten dots, and channel 7 holds four bytes.
 fn set_up(edit sim: Simulator) -> (TaskId, TaskId, Handle) {
   sim.memory = copy "abcdefghij..........".bytes
   sim.host.add_channel(7, capacity: 4)
-  (ann, bo, _) = three_tasks(edit sim)
+  [ann, bo] = start_tasks<2>(edit sim)
   (ann, bo, make(edit sim, ann, open_stream(7, :read_write)))
 }
 

@@ -7,11 +7,11 @@ import ../packets {
   wait_all, wait_any,
 }
 import ../simulator { Simulator }
-import ./helpers { make, ok, replies, reply, three_tasks }
+import ./helpers { make, ok, replies, reply, start_tasks }
 
 test "all handles to a task name one object, which keeps its code after its slot is reused" {
   var sim = Simulator {}
-  (ann, worker, _) = three_tasks(edit sim)
+  [ann, worker] = start_tasks<2>(edit sim)
   first = make(edit sim, ann, open_task(worker))
   second = make(edit sim, ann, open_task(worker))
   expect sim.call(ann, wait_all([first, second])) == reply(:bad_argument)
@@ -29,7 +29,7 @@ test "all handles to a task name one object, which keeps its code after its slot
 
 test "an id that was never issued isn't found" {
   var sim = Simulator {}
-  (ann, bo, cy) = three_tasks(edit sim)
+  [ann, bo, cy] = start_tasks<3>(edit sim)
   sim.end_task(bo)
   for id in [0, u64(cy) + 1, u64(ann) + (1 << 32), u64(bo) + (1 << 32), u64.max_value()] {
     expect sim.call(ann, open_task(TaskId(id))) == reply(:not_found)
@@ -38,8 +38,7 @@ test "an id that was never issued isn't found" {
 
 test "the waiters on a task and on its lock are served together, oldest first" {
   var sim = Simulator {}
-  (ann, bo, cy) = three_tasks(edit sim)
-  (clerk, worker, _) = three_tasks(edit sim)
+  [ann, bo, cy, clerk, worker] = start_tasks<5>(edit sim)
   lock = make(edit sim, worker, create_lock(is_held: true))
   handle = make(edit sim, clerk, open_task(worker))
   expect sim.call(ann, wait_any([handle, lock])) == :blocked
@@ -52,7 +51,7 @@ test "the waiters on a task and on its lock are served together, oldest first" {
 
 test "a wait for any of a task and its lock gets whichever is first in its list" {
   var sim = Simulator {}
-  (ann, worker, _) = three_tasks(edit sim)
+  [ann, worker] = start_tasks<2>(edit sim)
   lock = make(edit sim, worker, create_lock(is_held: true))
   handle = make(edit sim, ann, open_task(worker))
   (list, expected) = each(([lock, handle], reply(:abandoned, 0)), ([handle, lock], ok(0)))
@@ -63,7 +62,7 @@ test "a wait for any of a task and its lock gets whichever is first in its list"
 
 test "a task that's stopped while it waits for itself takes nothing" {
   var sim = Simulator {}
-  (ann, clerk, worker) = three_tasks(edit sim)
+  [ann, clerk, worker] = start_tasks<3>(edit sim)
   jobs = make(edit sim, clerk, create_semaphore(1, limit: 1))
   handle = make(edit sim, each(clerk, worker), open_task(worker))
   expect sim.call(worker, wait_all([handle, jobs])) == :blocked
@@ -80,7 +79,7 @@ test "a task that's stopped while it waits for itself takes nothing" {
 
 test "a task that's stopped in the middle of a read releases those who wait for it" {
   var sim = Simulator { memory: [0] }
-  (ann, worker, _) = three_tasks(edit sim)
+  [ann, worker] = start_tasks<2>(edit sim)
   sim.host.add_channel(7, capacity: 1)
   stream = make(edit sim, worker, open_stream(7, :read_only))
   expect sim.call(worker, read_stream(stream, 0, 1)) == :blocked
@@ -94,7 +93,7 @@ test "a task that's stopped in the middle of a read releases those who wait for 
 
 test "closing a task's handles disturbs neither the task nor a wait for it" {
   var sim = Simulator {}
-  (ann, bo, worker) = three_tasks(edit sim)
+  [ann, bo, worker] = start_tasks<3>(edit sim)
   handle = make(edit sim, ann, open_task(worker))
   alias = make(edit sim, ann, duplicate(handle))
   expect sim.call(bo, wait_any([alias])) == :blocked
@@ -111,7 +110,7 @@ test "closing a task's handles disturbs neither the task nor a wait for it" {
 
 test "a task whose handle was closed isn't confused with the next object" {
   var sim = Simulator {}
-  (ann, bo, worker) = three_tasks(edit sim)
+  [ann, bo, worker] = start_tasks<3>(edit sim)
   handle = make(edit sim, ann, open_task(worker))
   expect sim.call(ann, close(handle)) == ok()
   next = make(edit sim, ann, each(create_event(:manual), open_task(bo)))
@@ -121,7 +120,7 @@ test "a task whose handle was closed isn't confused with the next object" {
 
 test "other objects' calls refuse a task, and other objects have no exit code" {
   var sim = Simulator {}
-  (ann, worker, _) = three_tasks(edit sim)
+  [ann, worker] = start_tasks<2>(edit sim)
   handle = make(edit sim, ann, open_task(worker))
   if each(false, true) { sim.end_task(worker) }
   misuses = [

@@ -1,7 +1,7 @@
 import ../host
 import ../packets
 import ../simulator { Simulator }
-import ./helpers { make, replies, three_tasks }
+import ./helpers { make, replies, start_tasks }
 
 fn take_text(edit sim: Simulator) -> Text {
   sim.layer.take_trace().map(step => "{step}").join("\n")
@@ -9,7 +9,7 @@ fn take_text(edit sim: Simulator) -> Text {
 
 test "the trace shows each call, what it asked of the host, and its reply" {
   var sim = Simulator {}
-  (ann, bo, _) = three_tasks(edit sim)
+  [ann, bo] = start_tasks<2>(edit sim)
   sim.layer.set_tracing(true)
   event = make(edit sim, ann, packets.create_event(:automatic))
   lock = make(edit sim, ann, packets.create_lock(is_held: true))
@@ -86,7 +86,7 @@ test "the trace shows a host's error number beside the status that it became" {
 
 test "the trace shows calls on semaphores and tasks" {
   var sim = Simulator {}
-  (ann, bo) = (sim.layer.start_task(), sim.layer.start_task())
+  [ann, bo] = start_tasks<2>(edit sim)
   sim.layer.set_tracing(true)
   jobs = make(edit sim, ann, packets.create_semaphore(0, limit: 5))
   for _ in 0..2 { _ = sim.call(ann, packets.post_semaphore(jobs, 3)) }
@@ -105,7 +105,7 @@ test "the trace shows calls on semaphores and tasks" {
 
 test "the trace shows a pulse" {
   var sim = Simulator {}
-  (clock, ann) = (sim.layer.start_task(), sim.layer.start_task())
+  [clock, ann] = start_tasks<2>(edit sim)
   sim.layer.set_tracing(true)
   tick = make(edit sim, clock, packets.create_event(:manual))
   _ = sim.call(ann, packets.wait_any([tick]))

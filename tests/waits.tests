@@ -7,11 +7,11 @@ import ../packets {
 }
 import ../simulated_host { SimulatedHost }
 import ../simulator { Simulator }
-import ./helpers { make, ok, replies, reply, three_tasks }
+import ./helpers { make, ok, replies, reply, start_tasks }
 
 test "each setting of a self-resetting event releases the one task that has waited longest" {
   var sim = Simulator {}
-  (ann, bo, cy) = three_tasks(edit sim)
+  [ann, bo, cy] = start_tasks<3>(edit sim)
   event = make(edit sim, ann, create_event(:automatic))
   expect sim.call(cy, wait_any([event])) == :blocked
   expect sim.call(bo, wait_all([event])) == :blocked
@@ -27,7 +27,7 @@ test "each setting of a self-resetting event releases the one task that has wait
 
 test "a manual event releases everyone, even if it's reset before they run" {
   var sim = Simulator {}
-  (ann, bo, cy) = three_tasks(edit sim)
+  [ann, bo, cy] = start_tasks<3>(edit sim)
   other = make(edit sim, ann, create_event(:manual))
   event = make(edit sim, ann, create_event(:manual))
   expect sim.call(bo, wait_any([other, event, event])) == :blocked
@@ -39,7 +39,7 @@ test "a manual event releases everyone, even if it's reset before they run" {
 
 test "a sleeping wait for all leaves its objects to others until it can have every one" {
   var sim = Simulator {}
-  (ann, bo, cy) = three_tasks(edit sim)
+  [ann, bo, cy] = start_tasks<3>(edit sim)
   event = make(edit sim, ann, create_event(:automatic))
   lock = make(edit sim, ann, create_lock(is_held: true))
   expect sim.call(bo, wait_all([event, lock])) == :blocked
@@ -56,7 +56,7 @@ test "a sleeping wait for all leaves its objects to others until it can have eve
 
 test "a wait that's woken early sleeps for the rest of its time, and then takes nothing" {
   var sim = Simulator {}
-  (ann, bo, _) = three_tasks(edit sim)
+  [ann, bo] = start_tasks<2>(edit sim)
   event = make(edit sim, ann, create_event(:automatic))
   expect sim.call(bo, wait_any([event], 50)) == :blocked
   sim.host.advance(49_999us)
@@ -90,7 +90,7 @@ test "a timeout of any length lasts just that long, however often the task is wo
 
 test "a wait with no timeout outlasts the longest one" {
   var sim = Simulator {}
-  (ann, bo, _) = three_tasks(edit sim)
+  [ann, bo] = start_tasks<2>(edit sim)
   event = make(edit sim, ann, create_event(:automatic))
   expect sim.call(bo, wait_any([event], 0xffff_ffff)) == :blocked
   sim.host.advance(10_000h)
@@ -111,7 +111,7 @@ test "a wait still times out after the clock has been advanced by the longest ti
 
 test "an event that's set between a timeout and the task's resuming isn't lost" {
   var sim = Simulator {}
-  (ann, bo, _) = three_tasks(edit sim)
+  [ann, bo] = start_tasks<2>(edit sim)
   event = make(edit sim, ann, create_event(:automatic))
   expect sim.call(bo, wait_any([event], 50)) == :blocked
   sim.host.advance(60ms)
@@ -121,7 +121,7 @@ test "an event that's set between a timeout and the task's resuming isn't lost" 
 
 test "a waiter isn't released by the object that follows a closed one" {
   var sim = Simulator {}
-  (ann, bo, _) = three_tasks(edit sim)
+  [ann, bo] = start_tasks<2>(edit sim)
   event = make(edit sim, ann, create_event(:automatic))
   expect sim.call(bo, wait_any([event], 0xffff_fffe)) == :blocked
   expect sim.call(ann, close(event)) == ok()
@@ -132,7 +132,7 @@ test "a waiter isn't released by the object that follows a closed one" {
 
 test "if the host refuses a sleep, the wait fails and leaves the queue" {
   var sim = Simulator {}
-  (ann, bo, cy) = three_tasks(edit sim)
+  [ann, bo, cy] = start_tasks<3>(edit sim)
   event = make(edit sim, ann, create_event(:automatic))
   expect sim.call(cy, wait_any([event])) == :blocked
   sim.host.fail_next(host.out_of_memory)
@@ -148,7 +148,7 @@ test "if the host refuses a sleep, the wait fails and leaves the queue" {
 test "a blocked task can't call, and a running one can't be resumed"
     with host.Host = SimulatedHost() {
   var sim = Simulator {}
-  (ann, bo, _) = three_tasks(edit sim)
+  [ann, bo] = start_tasks<2>(edit sim)
   event = make(edit sim, ann, create_event(:automatic))
   expect sim.call(bo, wait_any([event])) == :blocked
   expect sim.call(bo, set_event(event)) fails :task_is_blocked
