@@ -3,23 +3,11 @@
 
 import ../guest { Handle, Reply }
 import ../host { Host, TaskId }
-import ../packets { open_stream, read_stream, write_stream }
+import ../packets { read_stream, write_stream }
 import ../simulator { Simulator }
-import ./helpers { make, ok, replies, reply }
+import ./helpers { block, block_many, ok, open_channel, replies, reply }
 
-// Channel 7 holds eight bytes. Returns a task that stays running, and its stream.
-fn set_up(edit sim: Simulator) -> (TaskId, Handle) {
-  sim.memory = copy "...xyz..".bytes
-  sim.host.add_channel(7, capacity: 8)
-  boss = sim.layer.start_task()
-  (boss, make(edit sim, boss, open_stream(7, :read_write)))
-}
-
-fn block(edit sim: Simulator, packet: [u8]) -> TaskId {
-  task = sim.layer.start_task()
-  expect sim.call(task, packet) == :blocked
-  task
-}
+const memory: List<u8> = copy "...xyz..".bytes
 
 // Each reads one byte, in place of one of the first three dots.
 fn block_three_readers(edit sim: Simulator, stream: Handle) -> (TaskId, TaskId, TaskId) {
@@ -27,8 +15,8 @@ fn block_three_readers(edit sim: Simulator, stream: Handle) -> (TaskId, TaskId, 
   (readers[0], readers[1], readers[2])
 }
 
-// Tries both an empty channel and a full one. Returns a call that blocks, and one that lets it go
-// on.
+// Tries a channel of eight bytes both empty and full. Returns a call that blocks, and one that lets
+// it go on.
 fn each_direction(
   edit sim: Simulator,
   boss: TaskId,
@@ -42,10 +30,10 @@ fn each_direction(
 }
 
 test "tasks take turns, whether each calls again at once or after all the replies" {
-  var sim = Simulator {}
-  (boss, stream) = set_up(edit sim)
+  var sim = Simulator { memory }
+  (boss, stream) = open_channel(edit sim, capacity: 8)
   (blocking, freeing) = each_direction(edit sim, boss, stream, size: 4)
-  workers = List.filled_by(3, _ => block(edit sim, blocking))
+  workers = block_many(edit sim, 3, blocking)
   collects_first = each(true, false)
   for round in 0..3000 {
     expect sim.call(boss, freeing) == ok(4)
@@ -58,8 +46,8 @@ test "tasks take turns, whether each calls again at once or after all the replie
 }
 
 test "one write serves as many readers as it can, oldest first" {
-  var sim = Simulator {}
-  (boss, stream) = set_up(edit sim)
+  var sim = Simulator { memory }
+  (boss, stream) = open_channel(edit sim, capacity: 8)
   (ann, bo, cy) = block_three_readers(edit sim, stream)
   expect sim.call(boss, write_stream(stream, 3, 3)) == ok(3)
   expect replies(edit sim) == [(ann, ok(1)), (bo, ok(1)), (cy, ok(1))]
@@ -67,8 +55,8 @@ test "one write serves as many readers as it can, oldest first" {
 }
 
 test "a reader whose sleep is interrupted goes to the back" {
-  var sim = Simulator {}
-  (boss, stream) = set_up(edit sim)
+  var sim = Simulator { memory }
+  (boss, stream) = open_channel(edit sim, capacity: 8)
   (ann, bo) =
     (block(edit sim, read_stream(stream, 0, 1)), block(edit sim, read_stream(stream, 1, 1)))
   sim.host.interrupt(ann)
@@ -78,8 +66,8 @@ test "a reader whose sleep is interrupted goes to the back" {
 }
 
 test "a reader that's woken for nothing keeps its place, even if it's then interrupted" {
-  var sim = Simulator {}
-  (boss, stream) = set_up(edit sim)
+  var sim = Simulator { memory }
+  (boss, stream) = open_channel(edit sim, capacity: 8)
   ann = block(edit sim, read_stream(stream, 0, 1))
   _ = block(edit sim, read_stream(stream, 1, 1))
   expect sim.call(boss, write_stream(stream, 3, 1)) == ok(1)
@@ -92,9 +80,7 @@ test "a reader that's woken for nothing keeps its place, even if it's then inter
 
 test "a writer goes to the back each time that it moves some bytes" {
   var sim = Simulator { memory: copy "AAAABBBB........".bytes }
-  sim.host.add_channel(7, capacity: 2)
-  boss = sim.layer.start_task()
-  stream = make(edit sim, boss, open_stream(7, :read_write))
+  (boss, stream) = open_channel(edit sim, capacity: 2)
   ann = block(edit sim, write_stream(stream, 0, 4))
   bo = block(edit sim, write_stream(stream, 4, 4))
   var finished = replies(edit sim)
@@ -107,8 +93,8 @@ test "a writer goes to the back each time that it moves some bytes" {
 }
 
 test "a reader that's stopped before it's resumed leaves its byte to the next" {
-  var sim = Simulator {}
-  (boss, stream) = set_up(edit sim)
+  var sim = Simulator { memory }
+  (boss, stream) = open_channel(edit sim, capacity: 8)
   (ann, bo, cy) = block_three_readers(edit sim, stream)
   expect sim.call(boss, write_stream(stream, 3, 1)) == ok(1)
   sim.end_task(ann)
@@ -118,8 +104,8 @@ test "a reader that's stopped before it's resumed leaves its byte to the next" {
 }
 
 test "a reader that the host fails leaves its byte to the next" {
-  var sim = Simulator {}
-  (boss, stream) = set_up(edit sim)
+  var sim = Simulator { memory }
+  (boss, stream) = open_channel(edit sim, capacity: 8)
   (ann, bo, _) = block_three_readers(edit sim, stream)
   expect sim.call(boss, write_stream(stream, 3, 1)) == ok(1)
   sim.host.fail_next(host.io_error)
@@ -128,8 +114,8 @@ test "a reader that the host fails leaves its byte to the next" {
 }
 
 test "a reader whose buffer is gone leaves its byte to the next" {
-  var sim = Simulator {}
-  (boss, stream) = set_up(edit sim)
+  var sim = Simulator { memory }
+  (boss, stream) = open_channel(edit sim, capacity: 8)
   readers = [u32(7), 1, 2].map(address => block(edit sim, read_stream(stream, address, 1)))
   expect sim.call(boss, write_stream(stream, 3, 1)) == ok(1)
   sim.memory.truncate(7)
@@ -138,8 +124,8 @@ test "a reader whose buffer is gone leaves its byte to the next" {
 }
 
 test "a reader whose buffer is gone only loses its place if the simulator resumed it" {
-  var sim = Simulator {}
-  (boss, stream) = set_up(edit sim)
+  var sim = Simulator { memory }
+  (boss, stream) = open_channel(edit sim, capacity: 8)
   ann = block(edit sim, read_stream(stream, 7, 1))
   bo = block(edit sim, read_stream(stream, 1, 1))
   expect sim.call(boss, write_stream(stream, 3, 1)) == ok(1)
@@ -163,10 +149,10 @@ test "a reader whose buffer is gone only loses its place if the simulator resume
 }
 
 test "10,000 tasks are served a byte at a time, with a few host calls each" {
-  var sim = Simulator {}
-  (boss, stream) = set_up(edit sim)
+  var sim = Simulator { memory }
+  (boss, stream) = open_channel(edit sim, capacity: 8)
   (blocking, freeing) = each_direction(edit sim, boss, stream, size: 1)
-  workers = List.filled_by(10_000, _ => block(edit sim, blocking))
+  workers = block_many(edit sim, 10_000, blocking)
   for worker in workers {
     expect sim.call(boss, freeing) == ok(1)
     expect replies(edit sim) == [(worker, ok(1))]

@@ -7,15 +7,9 @@ import ../packets {
   set_event, wait_all, wait_any,
 }
 import ../simulator { Simulator }
-import ./helpers { make, ok, replies, reply, start_tasks }
+import ./helpers { block, block_many, make, ok, replies, reply, start_tasks }
 
 const sizes = [5, 9, 65, 257, 1025]
-
-fn put_to_sleep(edit sim: Simulator, count: Size, packet: [u8]) -> List<TaskId> {
-  sleepers = List.filled_by(count, _ => sim.layer.start_task())
-  for sleeper in sleepers { expect sim.call(sleeper, packet) == :blocked }
-  sleepers
-}
 
 fn make_many(edit sim: Simulator, task: TaskId, count: Size, packet: [u8]) -> List<Handle> {
   List.filled_by(count, _ => make(edit sim, task, packet))
@@ -27,8 +21,8 @@ test "a manual event releases all who can go on, oldest first, and passes over t
   event = make(edit sim, ann, create_event(:manual))
   other = make(edit sim, ann, create_event(:manual))
   for _ in 0..each(sizes) {
-    held_up.append(put_to_sleep(edit sim, 1, wait_all([event, other])))
-    ready.append(put_to_sleep(edit sim, 1, wait_any([event])))
+    held_up.push(block(edit sim, wait_all([event, other])))
+    ready.push(block(edit sim, wait_any([event])))
   }
 
   expect sim.call(ann, set_event(event)) == ok()
@@ -49,8 +43,8 @@ test "an event or a lock goes to the first waiter who can use it, however many a
     (lock, exit(), reply(:abandoned)),
   )
 
-  _ = put_to_sleep(edit sim, each(sizes), wait_all([object, unset]))
-  able = put_to_sleep(edit sim, 2, wait_any([object]))
+  _ = block_many(edit sim, each(sizes), wait_all([object, unset]))
+  able = block_many(edit sim, 2, wait_any([object]))
   _ = sim.call(ann, packet)
   expect replies(edit sim) == [(able[0], expected)]
 }
@@ -106,7 +100,7 @@ test "a task that ends hands on every lock that it holds, oldest waiter first" {
   var sim = Simulator {}
   ann = sim.layer.start_task()
   locks = make_many(edit sim, ann, each(sizes), create_lock(is_held: true))
-  heirs = locks.reversed().map(lock => put_to_sleep(edit sim, 1, wait_any([lock]))[0])
+  heirs = locks.reversed().map(lock => block(edit sim, wait_any([lock])))
   expect sim.call(ann, exit()) == :ended
   expect replies(edit sim) == heirs.map(heir => (heir, reply(:abandoned)))
 }
@@ -117,7 +111,7 @@ test "a lock that's taken many times takes as many releases" {
   lock = make(edit sim, ann, create_lock())
   depth = each(sizes)
   for _ in 0..depth { expect sim.call(ann, wait_any([lock])) == ok() }
-  heir = put_to_sleep(edit sim, 1, wait_any([lock]))[0]
+  heir = block(edit sim, wait_any([lock]))
   for holds in reverse 0..depth {
     expect replies(edit sim).is_empty()
     expect sim.call(ann, release_lock(lock)) == ok(u64(holds))
@@ -132,8 +126,8 @@ test "a post releases as many waiters as it has units, oldest first, however man
   size = each(sizes)
   jobs = make(edit sim, ann, create_semaphore(0, limit: u32(size)))
   unset = make(edit sim, ann, create_event(:manual))
-  _ = put_to_sleep(edit sim, size, wait_all([jobs, unset]))
-  able = put_to_sleep(edit sim, size + 2, wait_any([jobs]))
+  _ = block_many(edit sim, size, wait_all([jobs, unset]))
+  able = block_many(edit sim, size + 2, wait_any([jobs]))
   for served in [able[..size], able[size..]] {
     expect sim.call(ann, post_semaphore(jobs, u32(size))) == ok(0)
     expect replies(edit sim) == served.map(task => (task, ok()))
@@ -148,11 +142,8 @@ test "those who wait for a task and those who wait for its locks are woken in on
   handle = make(edit sim, ann, open_task(ann))
   locks = make_many(edit sim, ann, each(sizes), create_lock(is_held: true))
   for lock in reverse locks {
-    for heir in put_to_sleep(edit sim, 1, wait_any([lock])) {
-      expected.push((heir, reply(:abandoned)))
-    }
-
-    for waiter in put_to_sleep(edit sim, 2, wait_any([handle])) { expected.push((waiter, ok())) }
+    expected.push((block(edit sim, wait_any([lock])), reply(:abandoned)))
+    for waiter in block_many(edit sim, 2, wait_any([handle])) { expected.push((waiter, ok())) }
   }
 
   expect sim.call(ann, exit()) == :ended

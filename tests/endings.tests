@@ -2,11 +2,11 @@
 
 import ../host { Host }
 import ../packets {
-  close, create_event, create_lock, exit, open_stream, read_stream, release_lock, set_event,
-  wait_all, wait_any, write_stream,
+  close, create_event, create_lock, exit, read_stream, release_lock, set_event, wait_all, wait_any,
+  write_stream,
 }
 import ../simulator { Simulator }
-import ./helpers { make, ok, replies, reply, start_tasks }
+import ./helpers { make, ok, open_channel, replies, reply, start_tasks }
 
 test "only the next task to take an abandoned lock is told, and it holds the lock once" {
   var sim = Simulator {}
@@ -94,10 +94,8 @@ test "a task that's ended in its sleep takes nothing, and leaves no timer on the
 
 test "a task that's ended in any kind of sleep is woken once, and resuming it says that it ended" {
   var sim = Simulator { memory: [0, 0] }
-  ann = sim.layer.start_task()
-  sim.host.add_channel(7, capacity: 1)
+  (ann, stream) = open_channel(edit sim, capacity: 1)
   event = make(edit sim, ann, create_event(:automatic))
-  stream = make(edit sim, ann, open_stream(7, :read_write))
   packet = each(wait_any([event]), read_stream(stream, 0, 2), write_stream(stream, 0, 2))
   expect sim.call(ann, packet) == :blocked
   sim.end_task(ann)

@@ -1,10 +1,10 @@
 // The whole reply that the guest gets, for each error number at each place where the host can fail.
 
-import ../guest { Handle, Status }
-import ../host { Errno, TaskId }
+import ../guest { Status }
+import ../host { Errno }
 import ../packets { create_event, open_stream, read_stream, wait_any, write_stream }
 import ../simulator { Simulator }
-import ./helpers { make, replies, reply }
+import ./helpers { make, open_channel, replies, reply }
 
 // This is the table in README.md. A sleep or an open that fails with 11 is "any other".
 table status_for(number: u16) -> Status {
@@ -19,18 +19,10 @@ table status_for(number: u16) -> Status {
 // Every small number, since hosts use those, and a few that are far from them.
 const numbers: List<u16> = List.filled_by(150, number => u16(number)) + [255, 256, 257, 65535]
 
-// Channel 7 holds four bytes.
-fn set_up(edit sim: Simulator) -> (TaskId, Handle) {
-  sim.memory = List.filled(10, 0)
-  sim.host.add_channel(7, capacity: 4)
-  sim.layer.set_tracing(each(false, true))
-  ann = sim.layer.start_task()
-  (ann, make(edit sim, ann, open_stream(7, :read_write)))
-}
-
 test "a call that the host refuses gets the translated status, and the value 0" {
-  var sim = Simulator {}
-  (ann, stream) = set_up(edit sim)
+  var sim = Simulator { memory: List.filled(10, 0) }
+  sim.layer.set_tracing(each(false, true))
+  (ann, stream) = open_channel(edit sim, capacity: 4)
   event = make(edit sim, ann, create_event(:automatic))
   for number in numbers {
     var calls: List<List<u8>> = [open_stream(7, :read_only), wait_any([event])]
@@ -46,8 +38,9 @@ test "a call that the host refuses gets the translated status, and the value 0" 
 }
 
 test "a blocked call that the host refuses gets that status, and the count of what it wrote" {
-  var sim = Simulator {}
-  (ann, stream) = set_up(edit sim)
+  var sim = Simulator { memory: List.filled(10, 0) }
+  sim.layer.set_tracing(each(false, true))
+  (ann, stream) = open_channel(edit sim, capacity: 4)
   event = make(edit sim, ann, create_event(:automatic))
   for number in numbers.filter(number => number != 11) {
     blockers = [

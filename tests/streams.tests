@@ -1,23 +1,18 @@
-import ../guest { Handle, Status }
+import ../guest { Status }
 import ../host { Errno, Host, TaskId, Until }
 import ../packets {
   close, create_lock, exit, open_stream, read_stream, release_lock, set_event, wait_any,
   write_stream,
 }
 import ../simulator { Simulator }
-import ./helpers { make, ok, replies, reply, start_tasks }
+import ./helpers { make, ok, open_channel, replies, reply }
 
-// The guest's memory has ten letters and then ten dots, and channel 7 holds four bytes.
-fn set_up(edit sim: Simulator) -> (TaskId, TaskId, Handle) {
-  sim.memory = copy "abcdefghij..........".bytes
-  sim.host.add_channel(7, capacity: 4)
-  [ann, bo] = start_tasks<2>(edit sim)
-  (ann, bo, make(edit sim, ann, open_stream(7, :read_write)))
-}
+const memory: List<u8> = copy "abcdefghij..........".bytes
 
 test "a long write finishes in pieces, as a reader makes room" {
-  var sim = Simulator {}
-  (ann, bo, stream) = set_up(edit sim)
+  var sim = Simulator { memory }
+  (ann, stream) = open_channel(edit sim, capacity: 4)
+  bo = sim.layer.start_task()
   expect sim.call(bo, read_stream(stream, 10, 10)) == :blocked
   sim.host.interrupt(bo)
   expect replies(edit sim).is_empty()
@@ -32,8 +27,9 @@ test "a long write finishes in pieces, as a reader makes room" {
 }
 
 test "after a hang-up, a writer learns how much it wrote, and a reader gets the rest" {
-  var sim = Simulator {}
-  (ann, bo, stream) = set_up(edit sim)
+  var sim = Simulator { memory }
+  (ann, stream) = open_channel(edit sim, capacity: 4)
+  bo = sim.layer.start_task()
   expect sim.call(ann, write_stream(stream, 0, 10)) == :blocked
   sim.host.hang_up(7)
   expect replies(edit sim) == [(ann, reply(:broken_stream, 4))]
@@ -42,8 +38,9 @@ test "after a hang-up, a writer learns how much it wrote, and a reader gets the 
 }
 
 test "only a hang-up ends a channel, and closing its last writer doesn't" {
-  var sim = Simulator {}
-  (ann, bo, stream) = set_up(edit sim)
+  var sim = Simulator { memory }
+  (ann, stream) = open_channel(edit sim, capacity: 4)
+  bo = sim.layer.start_task()
   input = make(edit sim, ann, open_stream(7, :read_only))
   expect sim.call(ann, read_stream(input, 10, 1)) == :blocked
   expect sim.call(bo, close(stream)) == ok() and sim.call(bo, exit()) == :ended
@@ -53,8 +50,8 @@ test "only a hang-up ends a channel, and closing its last writer doesn't" {
 }
 
 test "a transfer that's refused or empty doesn't reach the host" {
-  var sim = Simulator {}
-  (ann, _, stream) = set_up(edit sim)
+  var sim = Simulator { memory }
+  (ann, stream) = open_channel(edit sim, capacity: 4)
   input = make(edit sim, ann, open_stream(7, :read_only))
   output = make(edit sim, ann, open_stream(7, :write_only))
   lock = make(edit sim, ann, create_lock())
@@ -73,8 +70,8 @@ test "a transfer that's refused or empty doesn't reach the host" {
 }
 
 test "each of the host's failures is translated" {
-  var sim = Simulator {}
-  (ann, _, stream) = set_up(edit sim)
+  var sim = Simulator { memory }
+  (ann, stream) = open_channel(edit sim, capacity: 4)
   expect sim.call(ann, open_stream(8, :read_only)) == reply(:not_found)
 
   (errno, status) =
@@ -85,8 +82,8 @@ test "each of the host's failures is translated" {
 }
 
 test "a transfer goes on if its channel is ready by the time that the task sleeps" {
-  var sim = Simulator {}
-  (ann, _, stream) = set_up(edit sim)
+  var sim = Simulator { memory }
+  (ann, stream) = open_channel(edit sim, capacity: 4)
   for packet in [write_stream(stream, 0, 2), read_stream(stream, 10, 2)] {
     sim.host.fail_next(host.would_block)
     expect sim.call(ann, packet) == :blocked
@@ -95,8 +92,9 @@ test "a transfer goes on if its channel is ready by the time that the task sleep
 }
 
 test "a channel stays open for a blocked transfer, until that ends in any way" {
-  var sim = Simulator {}
-  (ann, bo, stream) = set_up(edit sim)
+  var sim = Simulator { memory }
+  (ann, stream) = open_channel(edit sim, capacity: 4)
+  bo = sim.layer.start_task()
   expect sim.call(bo, read_stream(stream, 10, 10)) == :blocked
   expect sim.call(ann, close(stream)) == ok() and sim.host.open_count() == 1
   match each(0..3) {
@@ -127,8 +125,8 @@ Sleepless is Host {
 }
 
 test "if the host refuses a sleep, a transfer reports what it moved, and lets go of the channel" {
-  var sim = Simulator {}
-  (ann, _, stream) = set_up(edit sim)
+  var sim = Simulator { memory }
+  (ann, stream) = open_channel(edit sim, capacity: 4)
   sim.layer.set_tracing(true)
   with Host = edit sim.host {
     with Host = Sleepless {} {
