@@ -2,7 +2,7 @@
 
 import ../guest { Handle, Outcome, Reply }
 import ../host { TaskId }
-import ../packets
+import ../packets { Reset }
 import ../simulator { Simulator }
 
 const count = 1_000_000
@@ -12,8 +12,8 @@ const one_byte = Reply { value: 1 }
 fn main() {
   measure("set an event and take it", set_and_take)
   measure("take a lock and release it", lock_and_release)
-  measure("block, wake and resume", hand_over)
-  measure("queue on one event, and be released in turn", long_queue)
+  measure("block, wake and resume", set_for_one_waiter)
+  measure("queue on one event, and be released in turn", set_in_turn)
   measure("queue on one event, and time out", many_timeouts)
   measure("queue on one event, and be released together", broadcast)
   measure("queue on one event, and be passed over", pass_over)
@@ -27,9 +27,9 @@ fn main() {
   measure("block on a new semaphore, and post the largest amount", post_largest)
   measure("queue on a task and its lock, and be released together", end_before_crowd)
   measure("end one task of a single wait for all", join_workers)
-  measure("block, pulse and resume", tick_one_worker)
-  measure("queue on one event, and be pulsed together", tick_crowd)
-  measure("queue on one event, and be pulsed in turn", tick_in_turn)
+  measure("block, pulse and resume", pulse_for_one_waiter)
+  measure("queue on one event, and be pulsed together", pulse_crowd)
+  measure("queue on one event, and be pulsed in turn", pulse_in_turn)
   measure("write a byte and read it", write_and_read)
   measure("block on a channel, get a byte and resume", pass_byte)
   measure("queue on an empty channel, and read in turn", read_in_turn)
@@ -64,41 +64,49 @@ fn alternate(edit sim: Simulator, task: TaskId, first: [u8], second: [u8]) {
   if sim.host.call_count > 0 { panic("the host was called") }
 }
 
-fn hand_over(edit sim: Simulator, task: TaskId) {
-  event = create(edit sim, task, packets.create_event(:automatic))
+fn set_for_one_waiter(edit sim: Simulator, task: TaskId) {
+  hand_over(edit sim, task, :automatic, packets.set_event)
+}
+
+fn pulse_for_one_waiter(edit sim: Simulator, task: TaskId) {
+  hand_over(edit sim, task, :manual, packets.pulse_event)
+}
+
+// `signal` builds the packet that sets or pulses the event.
+fn hand_over(edit sim: Simulator, task: TaskId, reset: Reset, signal: fn(Handle) -> List<u8>) {
+  event = create(edit sim, task, packets.create_event(reset))
   waiter = sim.layer.start_task()
-  (wait, set) = (packets.wait_any([event]), packets.set_event(event))
+  (blocking, freeing) = (packets.wait_any([event]), signal(event))
   for _ in 0..count {
-    run(edit sim, waiter, wait, :blocked)
-    run(edit sim, task, set, ok)
+    run(edit sim, waiter, blocking, :blocked)
+    run(edit sim, task, freeing, ok)
     finish(edit sim, waiter, Reply {})
   }
 }
 
-fn long_queue(edit sim: Simulator, task: TaskId) {
+fn set_in_turn(edit sim: Simulator, task: TaskId) { long_queue(edit sim, task, packets.set_event) }
+
+fn pulse_in_turn(edit sim: Simulator, task: TaskId) {
+  long_queue(edit sim, task, packets.pulse_event)
+}
+
+fn long_queue(edit sim: Simulator, task: TaskId, signal: fn(Handle) -> List<u8>) {
   event = create(edit sim, task, packets.create_event(:automatic))
-  waiters = List.filled_by(count, _ => sim.layer.start_task())
-  for waiter in waiters { run(edit sim, waiter, packets.wait_any([event]), :blocked) }
-  for waiter in waiters {
-    run(edit sim, task, packets.set_event(event), ok)
+  for waiter in block_crowd(edit sim, packets.wait_any([event])) {
+    run(edit sim, task, signal(event), ok)
     finish(edit sim, waiter, Reply {})
   }
 }
 
 fn many_timeouts(edit sim: Simulator, task: TaskId) {
   event = create(edit sim, task, packets.create_event(:automatic))
-  waiters = List.filled_by(count, _ => sim.layer.start_task())
-  for position, waiter in waiters {
-    run(edit sim, waiter, packets.wait_any([event], u32(count - position)), :blocked)
-  }
-
+  waiters = List.filled_by(count, at => block(edit sim, packets.wait_any([event], u32(count - at))))
   for waiter in reverse waiters { finish(edit sim, waiter, Reply { status: :timed_out }) }
 }
 
 fn broadcast(edit sim: Simulator, task: TaskId) {
   event = create(edit sim, task, packets.create_event(:manual))
-  waiters = List.filled_by(count, _ => sim.layer.start_task())
-  for waiter in waiters { run(edit sim, waiter, packets.wait_any([event]), :blocked) }
+  waiters = block_crowd(edit sim, packets.wait_any([event]))
   run(edit sim, task, packets.set_event(event), ok)
   for waiter in waiters { finish(edit sim, waiter, Reply {}) }
 }
@@ -106,26 +114,22 @@ fn broadcast(edit sim: Simulator, task: TaskId) {
 fn pass_over(edit sim: Simulator, task: TaskId) {
   event = create(edit sim, task, packets.create_event(:automatic))
   unset = create(edit sim, task, packets.create_event(:automatic))
-  held_up = packets.wait_all([event, unset])
-  for _ in 0..count { run(edit sim, sim.layer.start_task(), held_up, :blocked) }
-  waiter = sim.layer.start_task()
-  run(edit sim, waiter, packets.wait_any([event]), :blocked)
+  _ = block_crowd(edit sim, packets.wait_all([event, unset]))
+  waiter = block(edit sim, packets.wait_any([event]))
   run(edit sim, task, packets.set_event(event), ok)
   finish(edit sim, waiter, Reply {})
 }
 
 fn long_wait(edit sim: Simulator, task: TaskId) {
   events = List.filled_by(count, _ => create(edit sim, task, packets.create_event(:automatic)))
-  waiter = sim.layer.start_task()
-  run(edit sim, waiter, packets.wait_all(events), :blocked)
+  waiter = block(edit sim, packets.wait_all(events))
   for event in events { run(edit sim, task, packets.set_event(event), ok) }
   finish(edit sim, waiter, Reply {})
 }
 
 fn wide_wait(edit sim: Simulator, task: TaskId) {
   events = List.filled_by(count, _ => create(edit sim, task, packets.create_event(:automatic)))
-  waiter = sim.layer.start_task()
-  run(edit sim, waiter, packets.wait_any(events), :blocked)
+  waiter = block(edit sim, packets.wait_any(events))
   run(edit sim, task, packets.set_event(events[count - 1]), ok)
   finish(edit sim, waiter, Reply { value: count - 1 })
 }
@@ -139,8 +143,7 @@ fn abandon_locks(edit sim: Simulator, task: TaskId) {
 
 fn abandon_in_turn(edit sim: Simulator, task: TaskId) {
   locks = List.filled_by(2, _ => create(edit sim, task, packets.create_lock(is_held: true)))
-  heirs = List.filled_by(count, _ => sim.layer.start_task())
-  for heir in heirs { run(edit sim, heir, packets.wait_all(locks), :blocked) }
+  heirs = block_crowd(edit sim, packets.wait_all(locks))
   run(edit sim, task, packets.exit(), :ended)
   for heir in heirs {
     finish(edit sim, heir, Reply { status: :abandoned })
@@ -151,9 +154,8 @@ fn abandon_in_turn(edit sim: Simulator, task: TaskId) {
 fn abandon_to_long_wait(edit sim: Simulator, task: TaskId) {
   locks = List.filled_by(count, _ => create(edit sim, task, packets.create_lock(is_held: true)))
   unset = create(edit sim, task, packets.create_event(:automatic))
-  (held_up, heir) = (sim.layer.start_task(), sim.layer.start_task())
-  run(edit sim, held_up, packets.wait_all(locks + [unset]), :blocked)
-  run(edit sim, heir, packets.wait_all(locks), :blocked)
+  _ = block(edit sim, packets.wait_all(locks + [unset]))
+  heir = block(edit sim, packets.wait_all(locks))
   run(edit sim, task, packets.exit(), :ended)
   finish(edit sim, heir, Reply { status: :abandoned })
 }
@@ -166,8 +168,7 @@ fn post_and_take(edit sim: Simulator, task: TaskId) {
 // This would take hours if a post looked at the waiters behind its last unit's taker.
 fn serve_in_pairs(edit sim: Simulator, task: TaskId) {
   jobs = create(edit sim, task, packets.create_semaphore(0, limit: 2))
-  workers = List.filled_by(count, _ => sim.layer.start_task())
-  for worker in workers { run(edit sim, worker, packets.wait_any([jobs]), :blocked) }
+  workers = block_crowd(edit sim, packets.wait_any([jobs]))
   for pair in workers.chunks(2) {
     run(edit sim, task, packets.post_semaphore(jobs, 2), ok)
     for worker in pair { finish(edit sim, worker, Reply {}) }
@@ -187,8 +188,7 @@ fn post_largest(edit sim: Simulator, task: TaskId) {
 fn end_before_crowd(edit sim: Simulator, task: TaskId) {
   lock = create(edit sim, task, packets.create_lock(is_held: true))
   wait = packets.wait_any([lock, create(edit sim, task, packets.open_task(task))])
-  waiters = List.filled_by(count, _ => sim.layer.start_task())
-  for waiter in waiters { run(edit sim, waiter, wait, :blocked) }
+  waiters = block_crowd(edit sim, wait)
   run(edit sim, task, packets.exit(), :ended)
   finish(edit sim, waiters[0], Reply { status: :abandoned })
   for waiter in waiters[1..] { finish(edit sim, waiter, Reply { value: 1 }) }
@@ -205,37 +205,15 @@ fn join_workers(edit sim: Simulator, task: TaskId) {
   }
 }
 
-fn tick_one_worker(edit sim: Simulator, task: TaskId) {
+// Each worker waits again as soon as it's resumed, while the others still have the pulse to see.
+fn pulse_crowd(edit sim: Simulator, task: TaskId) {
   event = create(edit sim, task, packets.create_event(:manual))
-  worker = sim.layer.start_task()
-  (wait, pulse) = (packets.wait_any([event]), packets.pulse_event(event))
-  for _ in 0..count {
-    run(edit sim, worker, wait, :blocked)
-    run(edit sim, task, pulse, ok)
-    finish(edit sim, worker, Reply {})
-  }
-}
-
-// Each worker waits again as soon as it's resumed, while the others still have the tick to see.
-fn tick_crowd(edit sim: Simulator, task: TaskId) {
-  event = create(edit sim, task, packets.create_event(:manual))
-  workers = List.filled_by(count, _ => sim.layer.start_task())
   wait = packets.wait_any([event])
-  for worker in workers { run(edit sim, worker, wait, :blocked) }
+  workers = block_crowd(edit sim, wait)
   run(edit sim, task, packets.pulse_event(event), ok)
   for worker in workers {
     finish(edit sim, worker, Reply {})
     run(edit sim, worker, wait, :blocked)
-  }
-}
-
-fn tick_in_turn(edit sim: Simulator, task: TaskId) {
-  event = create(edit sim, task, packets.create_event(:automatic))
-  workers = List.filled_by(count, _ => sim.layer.start_task())
-  for worker in workers { run(edit sim, worker, packets.wait_any([event]), :blocked) }
-  for worker in workers {
-    run(edit sim, task, packets.pulse_event(event), ok)
-    finish(edit sim, worker, Reply {})
   }
 }
 
@@ -270,8 +248,7 @@ fn write_in_turn(edit sim: Simulator, task: TaskId) {
 
 // This would take hours if a transfer looked at the tasks that stay blocked.
 fn take_turns(edit sim: Simulator, task: TaskId, blocking: [u8], freeing: [u8]) {
-  workers = List.filled_by(count, _ => sim.layer.start_task())
-  for worker in workers { run(edit sim, worker, blocking, :blocked) }
+  workers = block_crowd(edit sim, blocking)
   for worker in workers {
     run(edit sim, task, freeing, :done(one_byte))
     finish(edit sim, worker, one_byte)
@@ -298,6 +275,17 @@ fn run(edit sim: Simulator, task: TaskId, packet: [u8], expected: Outcome) {
 fn create(edit sim: Simulator, task: TaskId, packet: [u8]) -> Handle {
   :done(reply) = call(edit sim, task, packet) else panic("the call has no reply")
   reply.handle() else panic("the call failed")
+}
+
+// Starts a task, and has it make a call that should block.
+fn block(edit sim: Simulator, packet: [u8]) -> TaskId {
+  task = sim.layer.start_task()
+  run(edit sim, task, packet, :blocked)
+  task
+}
+
+fn block_crowd(edit sim: Simulator, packet: [u8]) -> List<TaskId> {
+  List.filled_by(count, _ => block(edit sim, packet))
 }
 
 fn finish(edit sim: Simulator, task: TaskId, expected: Reply) {
