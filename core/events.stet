@@ -41,7 +41,7 @@ fn Kernel.pulse_event(edit self, id: ObjectId) -> Bool fails Status {
   claim states.leaves_tasks_alone(old @states, @states)
   claim succeeds == (old self).is_event(id)
   claim if succeeds { @has_pulsed_event(old self, id, Int(result)) }
-  claim if succeeds { @has_delivered_tick(old self, id) }
+  claim if succeeds { @has_delivered_pulse(old self, id) }
   claim if fails status { status is :wrong_type and identical(self, old self) }
 
   claim if (old @states).get(id) is some(:event(:automatic, _)) { Host.wake.calls.size <= 1 }

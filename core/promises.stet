@@ -17,28 +17,10 @@ pub spec fn Kernel.has_carried_out(
     :wait(wait) => @keeps_other_tasks(before, task)
       and @keeps_handles(before)
       and @has_waited(before, task, wait, outcome)
-    :set_event(handle) => if before.object_named(handle) is some(id) and before.is_event(id) {
-      outcome is :done(reply)
-        and reply.status is :ok
-        and @has_set_event(before, id, Int(reply.value))
-    } else {
-      @has_refused(before, outcome)
-    }
-    :reset_event(handle) => if before.object_named(handle) is some(id) and before.is_event(id) {
-      outcome is :done(reply)
-        and reply.status is :ok
-        and @has_reset_event(before, id, Int(reply.value))
-    } else {
-      @has_refused(before, outcome)
-    }
+    :set_event(handle) => @has_answered_set(before, handle, outcome)
+    :reset_event(handle) => @has_answered_reset(before, handle, outcome)
     :pulse_event(handle) => @has_answered_pulse(before, handle, outcome)
-    :release_lock(handle) => if before.object_named(handle) is some(id) and before.owns(task, id) {
-      outcome is :done(reply)
-        and reply.status is :ok
-        and @has_released_lock(before, id, Int(reply.value))
-    } else {
-      @has_refused(before, outcome)
-    }
+    :release_lock(handle) => @has_answered_release(before, task, handle, outcome)
     :post_semaphore(handle, amount) => @has_answered_post(before, handle, amount, outcome)
     :close(_)
       | :duplicate(_)
@@ -200,6 +182,14 @@ spec fn Kernel.has_waited(
   }
 }
 
+spec fn Kernel.has_answered_set(self, before: Kernel, handle: Handle, outcome: Outcome) -> Bool {
+  if before.object_named(handle) is some(id) and before.is_event(id) {
+    outcome is :done(reply) and reply.status is :ok and @has_set_event(before, id, Int(reply.value))
+  } else {
+    @has_refused(before, outcome)
+  }
+}
+
 // Setting an event always works. One that resets itself goes to at most one waiter.
 spec fn Kernel.has_set_event(self, before: Kernel, id: ObjectId, value: Int) -> Bool {
   some(:event(reset, was_set)) = before.states.get(id) else return false
@@ -210,6 +200,16 @@ spec fn Kernel.has_set_event(self, before: Kernel, id: ObjectId, value: Int) -> 
     } else {
       @has_offered_to_one(before, offered)
     }
+}
+
+spec fn Kernel.has_answered_reset(self, before: Kernel, handle: Handle, outcome: Outcome) -> Bool {
+  if before.object_named(handle) is some(id) and before.is_event(id) {
+    outcome is :done(reply)
+      and reply.status is :ok
+      and @has_reset_event(before, id, Int(reply.value))
+  } else {
+    @has_refused(before, outcome)
+  }
 }
 
 spec fn Kernel.has_reset_event(self, before: Kernel, id: ObjectId, value: Int) -> Bool {
@@ -226,7 +226,7 @@ spec fn Kernel.has_answered_pulse(self, before: Kernel, handle: Handle, outcome:
   if before.is_event(id) {
     reply.status is :ok
       and @has_pulsed_event(before, id, Int(reply.value))
-      and @has_delivered_tick(before, id)
+      and @has_delivered_pulse(before, id)
   } else {
     reply == Reply { status: :wrong_type } and identical(self, before)
   }
@@ -242,9 +242,9 @@ spec fn Kernel.has_pulsed_event(self, before: Kernel, id: ObjectId, value: Int) 
     and instant.strands_nobody()
 }
 
-// A tick only reaches tasks that were waiting for it. A wait for any doesn't miss it, unless the
+// A pulse only reaches tasks that were waiting for it. A wait for any doesn't miss it, unless the
 // event resets itself and went to another task.
-spec fn Kernel.has_delivered_tick(self, before: Kernel, id: ObjectId) -> Bool {
+spec fn Kernel.has_delivered_pulse(self, before: Kernel, id: ObjectId) -> Bool {
   @only_releases_waiters_for(before, id) and every task: TaskSlot {
     if before.is_waiting(task) and before.wants(task, id) and before.mode_of(task) != :all {
       @has_released(before, task)
@@ -256,6 +256,22 @@ spec fn Kernel.has_delivered_tick(self, before: Kernel, id: ObjectId) -> Bool {
 spec fn Kernel.only_releases_waiters_for(self, before: Kernel, id: ObjectId) -> Bool {
   every task: TaskSlot {
     if @has_released(before, task) { before.wants(task, id) }
+  }
+}
+
+spec fn Kernel.has_answered_release(
+  self,
+  before: Kernel,
+  task: TaskSlot,
+  handle: Handle,
+  outcome: Outcome,
+) -> Bool {
+  if before.object_named(handle) is some(id) and before.owns(task, id) {
+    outcome is :done(reply)
+      and reply.status is :ok
+      and @has_released_lock(before, id, Int(reply.value))
+  } else {
+    @has_refused(before, outcome)
   }
 }
 
