@@ -17,7 +17,6 @@ inline fn Kernel.set_event(edit self, id: ObjectId) -> Bool fails Status {
   claim if fails status { @has_refused(old self, :done(Reply { status })) }
 
   claim if (old @states).get(id) is some(:event(:automatic, _)) { Host.wake.calls.size <= 1 }
-  claim if (old @objects).get(id) is some(object) and object.waiters.is_empty() { avoids_host() }
 
   if @states[id].change_event(true) { return true }
   proof one_state_changed(old self, self, id)

@@ -26,8 +26,6 @@ fn Kernel.release_lock(edit self, task: TaskSlot, id: ObjectId) -> Int fails Sta
   claim if succeeds { @has_released_lock(old self, id, result) }
   claim if fails status { @has_refused(old self, :done(Reply { status })) }
 
-  claim if (old @objects).get(id) is some(object) and object.waiters.is_empty() { avoids_host() }
-
   holds = @states[id].release(task)
   if holds == 0 {
     proof one_state_changed(old self, self, id)

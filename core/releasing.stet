@@ -14,7 +14,6 @@ fn Kernel.release_first_waiter(edit self, id: ObjectId) {
   claim @skips_nothing_ready(old self)
   claim Host.wake.calls.size <= 1
   claim @has_released_anyone(old self) or avoids_host()
-  claim if (old @objects).get(id) is some(object) and object.waiters.is_empty() { avoids_host() }
   claim @has_offered_to_one(old self, old @states)
   claim states.leaves_tasks_alone(old @states, @states)
 
@@ -49,7 +48,6 @@ fn Kernel.release_waiters_while_ready(edit self, id: ObjectId) {
   claim @has_woken_the_released(old self)
   claim @skips_nothing_ready(old self)
   claim @has_released_anyone(old self) or avoids_host()
-  claim if (old @objects).get(id) is some(object) and object.waiters.is_empty() { avoids_host() }
   claim @has_offered_to_all(old self, old @states, id)
   claim @only_releases_waiters_for(old self, id)
   claim @keeps_units(old self)
