@@ -15,6 +15,8 @@ pub fn Pipe.is_readable(self) -> Bool { @is_hung_up or not @bytes.is_empty() }
 pub fn Pipe.is_writable(self) -> Bool { @is_hung_up or @bytes.size < @capacity }
 
 pub fn Pipe.send(edit self, bytes: [u8]) -> Size fails Errno {
+  claim if succeeds { 0 < result <= bytes.size }
+
   if @is_hung_up { fail host.hung_up }
   count = min(bytes.size, @capacity - @bytes.size)
   if count == 0 { fail host.would_block }
@@ -23,6 +25,8 @@ pub fn Pipe.send(edit self, bytes: [u8]) -> Size fails Errno {
 }
 
 pub fn Pipe.receive(edit self, edit buffer: [u8]) -> Size fails Errno {
+  claim if succeeds { result <= buffer.size }
+
   if not @is_readable() { fail host.would_block }
   var count: Size = 0
   while count < buffer.size and @bytes.pop_front() is some(byte) {
