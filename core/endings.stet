@@ -16,9 +16,8 @@ fn is_earlier(a: Offer, b: Offer) -> Bool { a.turn < b.turn }
 
 fn Kernel.announce_end(edit self, task: TaskSlot, ending: Ending) {
   proved require @is_sound()
-  claim @is_sound() and @only_releases(old self)
+  claim @is_sound() and @only_releases(old self) and @skips_nothing_ready(old self)
   claim @has_woken_the_released(old self)
-  claim @skips_nothing_ready(old self)
   claim @has_marked_ended(old self, task, ending) and @object_of(task) is none
   claim @keeps_units(old self)
 
@@ -30,20 +29,14 @@ fn Kernel.announce_end(edit self, task: TaskSlot, ending: Ending) {
 fn Kernel.serve_offers(edit self, edit offers: Heap<Offer>) {
   proved require @is_consistent() and @strands_nobody_but_for(offers.items())
   proved require every offer in offers.items() { @is_new_offer(offer) }
-  claim @is_sound() and @only_releases(old self)
+  claim @is_sound() and @only_serves_waiters(old self)
   claim @has_woken_the_released(old self)
-  claim @skips_nothing_ready(old self)
-  claim states.leaves_tasks_alone(old @states, @states) and @opens_no_task(old self)
-  claim @keeps_units(old self)
 
   while offers.pop(is_earlier) is some(offer) {
-    invariant @is_consistent() and @only_releases(old self)
+    invariant @is_consistent() and @only_serves_waiters(old self)
     invariant @has_woken_the_released(old self)
-    invariant @skips_nothing_ready(old self)
     invariant @strands_nobody_but_for(offers.items())
     invariant every pending in offers.items() { @is_valid_offer(pending) }
-    invariant states.leaves_tasks_alone(old @states, @states) and @opens_no_task(old self)
-    invariant @keeps_units(old self)
 
     if @advance_offer(offer) is some(rest) { offers.push(rest, is_earlier) }
   }
@@ -95,12 +88,9 @@ fn Kernel.mark_ended(edit self, task: TaskSlot, ending: Ending, edit offers: Hea
 // or the queue has run out.
 fn Kernel.advance_offer(edit self, offer: Offer) -> Offer? {
   proved require @is_consistent() and @is_valid_offer(offer)
-  claim @is_consistent() and @only_releases(old self)
+  claim @is_consistent() and @only_serves_waiters(old self)
   claim @has_woken_the_released(old self)
-  claim @skips_nothing_ready(old self)
   claim @readies_nothing(old self)
-  claim @keeps_units(old self)
-  claim states.leaves_tasks_alone(old @states, @states) and @opens_no_task(old self)
   claim every other: Offer {
     if (old self).is_valid_offer(other) { @is_valid_offer(other) }
   }

@@ -6,11 +6,8 @@ part of kernel
 // With two callers it wouldn't be inlined unasked, and each set would take longer.
 inline fn Kernel.set_event(edit self, id: ObjectId) -> Bool fails Status {
   proved require @is_sound()
-  claim @is_sound() and @only_releases(old self)
-  claim @has_woken_the_released(old self)
-  claim @skips_nothing_ready(old self)
-  claim @has_released_anyone(old self) or avoids_host()
-  claim states.leaves_tasks_alone(old @states, @states)
+  claim @is_sound() and @releases_properly(old self)
+  claim @uses_host_for_the_released(old self)
   claim succeeds == (old self).is_event(id)
   claim if succeeds { @has_set_event(old self, id, Int(result)) }
   claim @only_releases_waiters_for(old self, id)
@@ -33,11 +30,8 @@ inline fn Kernel.set_event(edit self, id: ObjectId) -> Bool fails Status {
 // the time of the reset, so it can't undo them.
 fn Kernel.pulse_event(edit self, id: ObjectId) -> Bool fails Status {
   proved require @is_sound()
-  claim @is_sound() and @only_releases(old self)
-  claim @has_woken_the_released(old self)
-  claim @skips_nothing_ready(old self)
-  claim @has_released_anyone(old self) or avoids_host()
-  claim states.leaves_tasks_alone(old @states, @states)
+  claim @is_sound() and @releases_properly(old self)
+  claim @uses_host_for_the_released(old self)
   claim succeeds == (old self).is_event(id)
   claim if succeeds { @has_pulsed_event(old self, id, Int(result)) }
   claim if succeeds { @has_delivered_pulse(old self, id) }

@@ -150,6 +150,43 @@ proof fn one_task_took(before: Kernel, after: Kernel, taker: TaskSlot, id: Objec
   }
 }
 
+// Anyone who could go on now would be in the object's queue, and the walk found nobody there.
+proof fn walk_is_over(kernel: Kernel, id: ObjectId, cursor: Place?) {
+  require kernel.is_consistent() and kernel.strands_nobody_without(id)
+  require id < kernel.states.size and kernel.has_served(id, cursor)
+  require cursor is none or kernel.states[id].is_out_of_units()
+
+  claim kernel.strands_nobody()
+}
+
+// Trying one waiter is no help to those that the walk has passed.
+proof fn still_served(
+  before: Kernel,
+  after: Kernel,
+  id: ObjectId,
+  place: Place,
+  next: Place?,
+  task: TaskSlot,
+) {
+  require before.is_consistent() and after.is_consistent()
+  require before.has_served(id, place) and before.stands_at(task, id, place)
+  require every other: Place {
+    if before.waiters.is_passed(other, id, next) {
+      other == place or before.waiters.is_passed(other, id, place)
+    }
+  }
+
+  require if next is some(behind) {
+    identical(after.waiters.entry(behind), before.waiters.entry(behind))
+  }
+
+  require after.keeps_others_in_line(before, task) and after.keeps_other_tasks(before, task)
+  require states.only_uses_up(before.states, after.states, task)
+  require not after.is_waiting(task) or not after.can_go_on(task)
+
+  claim after.has_served(id, next)
+}
+
 proof fn others_still_kept(first: Kernel, second: Kernel, third: Kernel, task: TaskSlot) {
   require second.keeps_other_tasks(first, task) and third.keeps_tasks(second)
 

@@ -17,11 +17,8 @@ fn Kernel.create_lock(edit self, task: TaskSlot, is_held: Bool) -> ObjectId {
 // Returns how many holds the task still has.
 fn Kernel.release_lock(edit self, task: TaskSlot, id: ObjectId) -> Int fails Status {
   proved require @is_sound() and @is_running(task)
-  claim @is_sound() and @only_releases(old self)
-  claim @has_woken_the_released(old self)
-  claim @skips_nothing_ready(old self)
-  claim @has_released_anyone(old self) or avoids_host()
-  claim states.leaves_tasks_alone(old @states, @states)
+  claim @is_sound() and @releases_properly(old self)
+  claim @uses_host_for_the_released(old self)
   claim succeeds == (old self).owns(task, id)
   claim if succeeds { @has_released_lock(old self, id, result) }
   claim if fails status { @has_refused(old self, :done(Reply { status })) }

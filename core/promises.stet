@@ -366,6 +366,21 @@ spec fn Kernel.points_to_first(self, id: ObjectId, task: TaskSlot, reply: Reply)
     and every earlier in 0..Int(reply.value) { wanted[earlier] != id }
 }
 
+// What a step that may release waiters claims of the kernel, if it doesn't end a task itself.
+//
+// What it claims of the host is always a second claim. With the two in one term, `Layer`'s proofs
+// go through the callees again, and take minutes longer.
+spec fn Kernel.releases_properly(self, before: Kernel) -> Bool {
+  @only_releases(before)
+    and @skips_nothing_ready(before)
+    and states.leaves_tasks_alone(before.states, @states)
+}
+
+// The same, for a step that only hands out what was ready already.
+spec fn Kernel.only_serves_waiters(self, before: Kernel) -> Bool {
+  @releases_properly(before) and @opens_no_task(before) and @keeps_units(before)
+}
+
 // Whatever releases a wait for any, nothing ahead of the object that it reports is left ready.
 pub spec fn Kernel.skips_nothing_ready(self, before: Kernel) -> Bool {
   every task: TaskSlot {
@@ -434,6 +449,11 @@ spec fn Kernel.has_woken_the_released(self, before: Kernel) -> Bool {
       any Host.wake(woken) returned _ { slots.index_of(u64(woken)) == u32(task) }
     }
   }
+}
+
+// The same, and the host wasn't used at all if nobody was released.
+spec fn Kernel.uses_host_for_the_released(self, before: Kernel) -> Bool {
+  @has_woken_the_released(before) and (@has_released_anyone(before) or avoids_host())
 }
 
 // The host was only asked to put this task to sleep, and for just this long.

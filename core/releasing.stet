@@ -9,13 +9,10 @@ part of kernel
 fn Kernel.release_first_waiter(edit self, id: ObjectId) {
   proved require @is_consistent() and @strands_nobody_without(id) and id < @states.size
   proved require not @states[id].can_serve_many()
-  claim @is_sound() and @only_releases(old self)
-  claim @has_woken_the_released(old self)
-  claim @skips_nothing_ready(old self)
+  claim @is_sound() and @releases_properly(old self)
+  claim @uses_host_for_the_released(old self)
   claim Host.wake.calls.size <= 1
-  claim @has_released_anyone(old self) or avoids_host()
   claim @has_offered_to_one(old self, old @states)
-  claim states.leaves_tasks_alone(old @states, @states)
 
   var cursor = @objects[id].waiters.first
   while cursor is some(place) {
@@ -32,11 +29,19 @@ fn Kernel.release_first_waiter(edit self, id: ObjectId) {
       // It was held up by this object alone, so it has used it up, and nobody else can have it.
       prove before.is_held_up_without(id, waiter) and @states[id].is_used_up_by(waiter)
       proof one_task_took(before, self, waiter, id)
+      prove every task: TaskSlot { before.is_waiting(task) == (old self).is_waiting(task) }
+      prove @has_woken_the_released(before)
+      prove @has_woken_the_released(old self)
       return
     }
 
+    prove @stands_at(waiter, id, place) and not @can_go_on(waiter)
+    prove @has_served(id, place)
     cursor = @waiters.next(place)
+    prove @has_served(id, cursor)
   }
+
+  proof walk_is_over(self, id, cursor)
 }
 
 // Releases each task whose wait can now be met, oldest first. A manual event stays ready for all of
@@ -44,51 +49,46 @@ fn Kernel.release_first_waiter(edit self, id: ObjectId) {
 fn Kernel.release_waiters_while_ready(edit self, id: ObjectId) {
   proved require @is_consistent() and @strands_nobody_without(id) and id < @states.size
   proved require @states[id] is :event(:manual, true) | :semaphore(_)
-  claim @is_sound() and @only_releases(old self)
-  claim @has_woken_the_released(old self)
-  claim @skips_nothing_ready(old self)
-  claim @has_released_anyone(old self) or avoids_host()
+  claim @is_sound() and @releases_properly(old self)
+  claim @uses_host_for_the_released(old self)
   claim @has_offered_to_all(old self, old @states, id)
   claim @only_releases_waiters_for(old self, id)
   claim @keeps_units(old self)
-  claim states.leaves_tasks_alone(old @states, @states)
 
   var cursor = @objects[id].waiters.first
   while cursor is some(place) and not @states[id].is_out_of_units() {
     invariant @is_consistent()
-    invariant @only_releases(old self)
+    invariant @releases_properly(old self)
+    invariant @uses_host_for_the_released(old self)
     invariant @strands_nobody_without(id)
     invariant @has_offered_to_all(old self, old @states, id)
     invariant @only_releases_waiters_for(old self, id)
     invariant @keeps_units(old self)
-    invariant states.leaves_tasks_alone(old @states, @states)
     invariant @has_served(id, cursor)
     invariant if cursor is some(next) { @waiters.is_in(next, id) }
-    invariant @has_released_anyone(old self) or avoids_host()
-    invariant @has_woken_the_released(old self)
-    invariant @skips_nothing_ready(old self)
 
     cursor = @waiters.next(place)  // A task that's released gives up its place.
     prove if cursor is some(next) { @waiters.item(next) != @waiters.item(place) }
     spec before = self
     _ = @try_to_release(@waiters.item(place))
+    proof still_served(before, self, id, place, cursor, before.waiters.item(place))
     proof still_offered_to_all(old self, before, self, before.waiters.item(place), id)
     prove @readies_nothing(before)
     proof still_skips_nothing(old self, before, self, before.waiters.item(place))
   }
+
+  proof walk_is_over(self, id, cursor)
 }
 
 fn Kernel.try_to_release(edit self, task: TaskSlot) -> Bool {
   proved require @is_consistent() and @is_waiting(task)
-  claim @is_consistent() and @only_releases(old self)
+  claim @is_consistent()
+  claim @only_serves_waiters(old self)
   claim @has_woken_the_released(old self)
-  claim @skips_nothing_ready(old self)
   claim if result { @keeps_other_tasks(old self, task) } else { @keeps_tasks(old self) }
   claim @keeps_others_in_line(old self, task)
   claim result == (old self).can_go_on(task) and result != @is_waiting(task)
   claim states.only_uses_up(old @states, @states, task)
-  claim states.leaves_tasks_alone(old @states, @states) and @opens_no_task(old self)
-  claim @keeps_units(old self)
   claim if result { @has_used_up_what_it_needed(old self, task) }
 
   // A task that stays asleep consumes nothing, and one that's released is woken.

@@ -6,11 +6,8 @@ part of kernel
 // Returns the count before. If that wasn't 0, the waiters are held up by something else.
 fn Kernel.post_semaphore(edit self, id: ObjectId, amount: u32) -> u32 fails Status {
   proved require @is_sound()
-  claim @is_sound() and @only_releases(old self)
-  claim @has_woken_the_released(old self)
-  claim @skips_nothing_ready(old self)
-  claim @has_released_anyone(old self) or avoids_host()
-  claim states.leaves_tasks_alone(old @states, @states)
+  claim @is_sound() and @releases_properly(old self)
+  claim @uses_host_for_the_released(old self)
   claim if succeeds {
     (old self).refusal_to_post(id, amount) is none and @has_posted(old self, id, amount, result)
   }

@@ -216,6 +216,16 @@ spec fn Kernel.keeps_others_in_line(self, before: Kernel, task: TaskSlot) -> Boo
   }
 }
 
+// All that has happened to any task is that this one may have left some queues.
+spec fn Kernel.only_leaves_queues(self, before: Kernel, task: TaskSlot) -> Bool {
+  @keeps_other_tasks(before, task)
+    and @keeps_wait(before, task)
+    and @activity_of(task) == before.activity_of(task)
+    and @keeps_others_in_line(before, task)
+    and @opens_no_task(before)
+    and @hands_out_nothing(before)
+}
+
 // These count a semaphore's units. One that a sleeper is released with counts as handed out until
 // that task is resumed or ends, so releasing a sleeper leaves the total as it was.
 

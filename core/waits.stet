@@ -239,17 +239,11 @@ fn Kernel.join_queues(edit self, task: TaskSlot) {
 fn Kernel.leave_queues(edit self, task: TaskSlot) {
   proved require @is_well_formed()
   claim @is_well_formed() and @places_of(task).size == 0
-  claim @keeps_other_tasks(old self, task) and @keeps_wait(old self, task)
-  claim @activity_of(task) == (old self).activity_of(task)
-  claim @keeps_others_in_line(old self, task) and @opens_no_task(old self)
-  claim @hands_out_nothing(old self)
+  claim @only_leaves_queues(old self, task)
 
   while @leave_one_queue(task) is some(id) {
     invariant @is_well_formed()
-    invariant @keeps_other_tasks(old self, task) and @keeps_wait(old self, task)
-    invariant @activity_of(task) == (old self).activity_of(task)
-    invariant @keeps_others_in_line(old self, task) and @opens_no_task(old self)
-    invariant @hands_out_nothing(old self)
+    invariant @only_leaves_queues(old self, task)
 
     spec before = self
     prove before.keeps_other_tasks(old self, task)
@@ -263,10 +257,7 @@ fn Kernel.leave_one_queue(edit self, task: TaskSlot) -> ObjectId? {
   proved require @is_well_formed()
   claim @is_well_formed()
   claim if result is some(id) { @spare_references(id) > 0 } else { @places_of(task).size == 0 }
-  claim @keeps_other_tasks(old self, task) and @keeps_wait(old self, task)
-  claim @activity_of(task) == (old self).activity_of(task)
-  claim @keeps_others_in_line(old self, task) and @opens_no_task(old self)
-  claim @hands_out_nothing(old self)
+  claim @only_leaves_queues(old self, task)
 
   (id, place) = try @task(task).wait.places.pop()
   @waiters.remove(edit @objects[id].waiters, place, proof_only(id))
